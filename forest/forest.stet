@@ -1,0 +1,62 @@
+// Finds, locks and joins roots, while other threads do the same.
+
+import ./node { Id, Nodes }
+
+// Returns false if the two were in one group already.
+pub fn merge(first: Id, second: Id) -> Bool {
+  with_roots_locked(first, second, (first_root, second_root) => {
+    // The smaller group goes under the larger, which keeps the trees shallow.
+    if Nodes.size(first_root) < Nodes.size(second_root) {
+      attach(first_root, second_root)
+    } else {
+      attach(second_root, first_root)
+    }
+  })
+}
+
+pub fn are_together(first: Id, second: Id) -> Bool {
+  not with_roots_locked(first, second, (_, _) => {})
+}
+
+// Both roots must be locked.
+fn attach(child: Id, parent: Id) {
+  Nodes.adopt(parent, Nodes.size(child))
+  Nodes.become_child(child, parent)
+}
+
+// Calls `change` with the two documents' roots, while it holds both of their locks. If the
+// documents are in one group, it returns false instead.
+inline fn with_roots_locked<E>(first: Id, second: Id, change: fn(Id, Id) fails E) -> Bool fails E {
+  var first_root = first, second_root = second
+  loop {
+    first_root = find_root(first_root)
+    second_root = find_root(second_root)
+    if first_root == second_root { return false }
+
+    // `atomic` takes its locks in a fixed order, however the keys are given.
+    atomic Nodes[first_root, second_root] {
+      // Another thread may have merged either root away since it was found. The next pass then
+      // starts higher in that tree, so there are no more passes than the trees have levels.
+      if is_root(first_root) and is_root(second_root) {
+        change(first_root, second_root)
+        return true
+      }
+    }
+  }
+}
+
+fn is_root(document: Id) -> Bool { Nodes.toward_root(document) == document }
+
+// Returns what was the document's root at some moment in the call. It holds one lock at a time.
+fn find_root(document: Id) -> Id {
+  var at = document, steps = 0
+  loop {
+    above = Nodes.toward_root(at)
+    if above == at { break }
+    at = above
+    steps += 1
+  }
+
+  if steps > 1 { Nodes.set_shortcut(document, at) }
+  at
+}
