@@ -1,0 +1,20 @@
+// A plain version of the package, written from SPEC.md. It only remembers what was accepted.
+
+pub data Model { links: List<(Int, Int)> = [] }
+
+// Returns every document that the links lead to, in ascending order.
+pub fn Model.group_of(self, document: Int) -> List<Int> {
+  var reached: List<Int> = [document], done = 0
+  while done < reached.size {
+    for (first, second) in @links {
+      if first == reached[done] { reached.push_unique(second) }
+      if second == reached[done] { reached.push_unique(first) }
+    }
+
+    done += 1
+  }
+
+  reached.sorted()
+}
+
+pub fn Model.are_together(self, first: Int, second: Int) -> Bool { @group_of(first).has(second) }

@@ -1,0 +1,54 @@
+// Several threads at once. The simulator switches between them at each use of a node.
+
+import concurrency_check
+import cores
+import families { Families }
+import ./model { Model }
+import ./requests { Request, audit, document_count, fits, perform, perform_and_check }
+
+// Makes the `setup` requests, and then each script's on a thread of its own. Some order of all the
+// calls, one at a time, has to explain every answer and the state that they leave.
+fn race(setup: [Request], scripts: [List<Request>]) {
+  with Families = families.new(document_count) {
+    var start = Model {}
+    perform_and_check(edit start, setup)
+
+    var records = simulate(only: [], () => cores.map(scripts, script => record(script)))
+    records.push(record(audit()))
+    violation = concurrency_check.find_violation(
+      start,
+      concurrency_check.merge(records),
+      (edit model, call) => call.result is some(answer) and fits(edit model, call.request, answer),
+    )
+
+    expect violation is none
+  }
+}
+
+fn record(script: [Request]) -> List<concurrency_check.Call<Request, requests.Answer>> {
+  calls =
+    script.map(request => concurrency_check.call(request, concurrency_check.Timing {}, perform))
+  expect calls.all(call => call.result is not none)
+  calls
+}
+
+test "of several threads that merge the same two groups, in either order, one joins them" {
+  race([:merge(0, 1), :merge(2, 3)], [[:merge(1, 3)], [:merge(3, 1)], [:merge(2, 0)]])
+}
+
+test "merges around a ring neither deadlock nor make a cycle" {
+  race([], [[:merge(0, 1)], [:merge(1, 2)], [:merge(2, 0)]])
+}
+
+test "two documents stay together while their root moves" {
+  race(
+    [:merge(0, 1), :merge(2, 3), :merge(3, 4)],
+    [[:merge(0, 2)], [:are_together(0, 1)], [:are_together(1, 0)]],
+  )
+}
+
+type Script = List<Request> where it.size <= 4
+
+test "any three threads agree with the model" (setup: Script, a: Script, b: Script, c: Script) {
+  race(setup, [a, b, c])
+}
