@@ -1,9 +1,10 @@
-// Groups related documents from many threads at once.
+// Groups related documents from many threads at once, while honoring pairs that must stay apart.
 
 pub module
 
 import ./forest/forest
 import ./forest/node { Id, Nodes }
+import ./forest/prohibitions { Pair }
 
 pub const max_documents = 0xffff_ffff
 
@@ -23,8 +24,23 @@ pub Collection is Families {
 
 pub type Merged = joined | already_together
 
+// Two documents that were declared separate, with the lower number first. A refused merge fails
+// with the one that's responsible.
+pub data Prohibition { first: Int, second: Int }
+
+// The failure of a prohibition on two documents that are in one group.
+pub data AlreadyTogether { first: Int, second: Int }
+
 pub data InvalidCount { count: Int }
 pub data UnknownDocument { document: Int }
+
+Prohibition is Shown {
+  fn text(self) -> LogLine { "documents {@first} and {@second} must stay apart" }
+}
+
+AlreadyTogether is Shown {
+  fn text(self) -> LogLine { "documents {@first} and {@second} are already in one group" }
+}
 
 InvalidCount is Shown {
   fn text(self) -> LogLine {
@@ -43,9 +59,21 @@ pub fn new(document_count: Int) -> Collection fails InvalidCount {
   }
 }
 
-// Puts two documents, and everything that's grouped with either, in one group.
-pub fn merge(first: Int, second: Int) -> Merged fails UnknownDocument uses Families, Nodes {
-  if forest.merge(id_of(first), id_of(second)) { :joined } else { :already_together }
+// Puts two documents, and everything that's grouped with either, in one group. If that would
+// join a pair that must stay apart, it fails with one such pair, and changes nothing.
+pub fn merge(first: Int, second: Int) -> Merged fails Prohibition | UnknownDocument
+    uses Families, Nodes {
+  has_joined = forest.merge(id_of(first), id_of(second)) catch Pair(pair) {
+    fail Prohibition { first: pair.lower, second: pair.higher }
+  }
+
+  if has_joined { :joined } else { :already_together }
+}
+
+// Declares that two documents must never share a group.
+pub fn keep_apart(first: Int, second: Int) fails AlreadyTogether | UnknownDocument
+    uses Families, Nodes {
+  if not forest.keep_apart(id_of(first), id_of(second)) { fail AlreadyTogether { first, second } }
 }
 
 pub fn are_together(first: Int, second: Int) -> Bool fails UnknownDocument uses Families, Nodes {

@@ -10,14 +10,52 @@ test "a merge joins whole groups" with Families = new(5) {
 test "a document is always together with itself" with Families = new(1) {
   expect are_together(0, 0)
   expect merge(0, 0) == :already_together
+  expect keep_apart(0, 0) fails AlreadyTogether { first: 0, second: 0 }
+}
+
+test "a refused merge names the prohibition between its groups" with Families = new(6) {
+  keep_apart(1, 5)
+  keep_apart(3, 0)
+  keep_apart(2, 5)
+  expect merge(1, 0) == :joined and merge(2, 3) == :joined
+
+  // The later tries are answered from the memory of the first.
+  for (first, second) in [(1, 2), (1, 2), (2, 1), (0, 3)] {
+    expect merge(first, second) fails Prohibition { first: 0, second: 3 }
+  }
+
+  expect not are_together(1, 2)
+  expect merge(1, 4) == :joined
+  expect merge(4, 2) fails Prohibition { first: 0, second: 3 }
+  expect merge(4, 5) fails Prohibition { first: 1, second: 5 }
+}
+
+test "two documents that must both avoid a third can be merged" with Families = new(3) {
+  keep_apart(0, 2)
+  keep_apart(1, 2)
+  expect merge(0, 1) == :joined
+}
+
+test "a prohibition on joined documents is refused" with Families = new(4) {
+  expect merge(0, 1) == :joined and merge(1, 2) == :joined
+  expect keep_apart(2, 0) fails AlreadyTogether { first: 2, second: 0 }
+  expect merge(2, 0) == :already_together and merge(2, 3) == :joined
+}
+
+test "a prohibition can be repeated, in either order" with Families = new(2) {
+  keep_apart(0, 1)
+  keep_apart(0, 1)
+  keep_apart(1, 0)
+  expect merge(1, 0) fails Prohibition { first: 0, second: 1 }
 }
 
 test "a number outside the collection is refused" with Families = new(3) {
   document = each(-1, 3, 4, 1 << 32, Int.min_value(), Int.max_value())
-  unknown = UnknownDocument { document }
-  expect merge(0, document) fails error and error == unknown
-  expect merge(document, 0) fails error and error == unknown
-  expect are_together(document, document) fails error and error == unknown
+  expect merge(0, document) fails UnknownDocument(e) and e.document == document
+  expect merge(document, 0) fails UnknownDocument(e) and e.document == document
+  expect keep_apart(0, document) fails UnknownDocument(e) and e.document == document
+  expect keep_apart(document, 0) fails UnknownDocument(e) and e.document == document
+  expect are_together(document, document) fails UnknownDocument(e) and e.document == document
   expect not are_together(0, 1)
 }
 

@@ -1,12 +1,12 @@
 // Finds, locks and joins roots, while other threads do the same.
 
 import ./node { Id, Nodes }
+import ./prohibitions { Pair }
 
-// Returns false if the two were in one group already.
+// Returns false if the two were in one group already, and fails with a prohibition that forbids it.
 pub fn merge(first: Id, second: Id) -> Bool {
   with_roots_locked(first, second, (first_root, second_root) => {
-    // The smaller group goes under the larger, which keeps the trees shallow.
-    if Nodes.size(first_root) < Nodes.size(second_root) {
+    if Nodes.weight(first_root) < Nodes.weight(second_root) {
       attach(first_root, second_root)
     } else {
       attach(second_root, first_root)
@@ -14,12 +14,28 @@ pub fn merge(first: Id, second: Id) -> Bool {
   })
 }
 
+// Returns false, and changes nothing, if the two are in one group.
+pub fn keep_apart(first: Id, second: Id) -> Bool {
+  pair = Pair(first, second)
+  with_roots_locked(first, second, (first_root, second_root) => {
+    Nodes.add_prohibitions(first_root, [pair])
+    Nodes.add_prohibitions(second_root, [pair])
+  })
+}
+
 pub fn are_together(first: Id, second: Id) -> Bool {
   not with_roots_locked(first, second, (_, _) => {})
 }
 
-// Both roots must be locked.
+// Both roots must be locked. Nothing is undone by a failure, so that has to come first.
 fn attach(child: Id, parent: Id) {
+  if Nodes.known_clash(parent, child) is some(clash) { fail clash }
+  pairs = Nodes.prohibitions(child)
+  if not pairs.is_empty() {
+    if Nodes.find_clash(parent, child, pairs) is some(clash) { fail clash }
+    Nodes.add_prohibitions(parent, pairs)
+  }
+
   Nodes.adopt(parent, Nodes.size(child))
   Nodes.become_child(child, parent)
 }

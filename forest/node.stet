@@ -1,6 +1,8 @@
 // One document's place in the forest. Each node has its own lock, and a root's lock stands for its
 // whole group.
 
+import ./prohibitions { Pair, Prohibitions }
+
 // A document's number. It's narrow so that more nodes fit in the processor's cache.
 pub type Id = u32
 
@@ -12,7 +14,8 @@ pub port type Node { role: Role }
 // A node begins as a root. Once it has become a child, it stays one.
 type Role = root(Root) | child(Child)
 
-data Root { size: u32 }
+// Most groups have no prohibitions, so those are kept out of line.
+data Root { size: u32, prohibitions: Box<Prohibitions>? = none }
 
 // The shortcut is some ancestor, as near the root as the last search could make it.
 data Child { shortcut: Id }
@@ -36,6 +39,33 @@ internal fn Node.set_shortcut(edit self, _document: Int, ancestor: Id) {
 }
 
 internal fn Node.size(self, _root: Int) -> u32 { @root().size }
+
+// The lighter group of a merge goes under the heavier. Counting members keeps the trees shallow,
+// and counting prohibitions keeps a long list of them from being moved in merge after merge.
+internal fn Node.weight(self, _root: Int) -> Int {
+  root = @root()
+  Int(root.size) + (root.prohibitions?.pairs.size else 0)
+}
+
+internal fn Node.prohibitions(self, _root: Int) -> List<Pair> {
+  @root().prohibitions?.pairs.keys() else []
+}
+
+internal fn Node.add_prohibitions(edit self, _root: Int, pairs: [Pair]) {
+  edit root = @root()
+  var prohibitions = root.prohibitions.take() else Box.of(Prohibitions())
+  prohibitions.add_all(pairs)
+  root.prohibitions = prohibitions
+}
+
+internal fn Node.known_clash(self, _root: Int, other_root: Id) -> Pair? {
+  (try @root().prohibitions).known_clash(other_root)
+}
+
+internal fn Node.find_clash(edit self, _root: Int, other_root: Id, other_pairs: [Pair]) -> Pair? {
+  edit prohibitions = try @root().prohibitions
+  prohibitions.find_clash(other_root, other_pairs)
+}
 
 internal fn Node.adopt(edit self, _root: Int, size: u32) { @root().size += size }
 

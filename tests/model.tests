@@ -1,6 +1,6 @@
 // A plain version of the package, written from SPEC.md. It only remembers what was accepted.
 
-pub data Model { links: List<(Int, Int)> = [] }
+pub data Model { links: List<(Int, Int)> = [], prohibitions: List<(Int, Int)> = [] }
 
 // Returns every document that the links lead to, in ascending order.
 pub fn Model.group_of(self, document: Int) -> List<Int> {
@@ -18,3 +18,9 @@ pub fn Model.group_of(self, document: Int) -> List<Int> {
 }
 
 pub fn Model.are_together(self, first: Int, second: Int) -> Bool { @group_of(first).has(second) }
+
+// Returns the prohibitions whose documents would share a group if this link were added.
+pub fn Model.broken_by(self, first: Int, second: Int) -> List<(Int, Int)> {
+  linked = Model { links: @links + [(first, second)] }
+  @prohibitions.filter(((one, other)) => linked.are_together(one, other))
+}

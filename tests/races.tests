@@ -47,6 +47,21 @@ test "two documents stay together while their root moves" {
   )
 }
 
+test "of a merge and a prohibition that contradict each other, one is refused" {
+  race([:merge(0, 1), :merge(2, 3)], [[:merge(0, 2)], [:keep_apart(3, 1)]])
+}
+
+test "two merges that are each allowed can't together join a prohibited pair" {
+  race([:keep_apart(0, 3)], [[:merge(0, 1)], [:merge(1, 2)], [:merge(2, 3)]])
+}
+
+test "a prohibition isn't lost while its roots are merged away" {
+  race(
+    [:merge(2, 3), :merge(2, 4), :merge(5, 6), :merge(5, 7)],
+    [[:keep_apart(0, 1)], [:merge(0, 2)], [:merge(1, 5)]],
+  )
+}
+
 type Script = List<Request> where it.size <= 4
 
 test "any three threads agree with the model" (setup: Script, a: Script, b: Script, c: Script) {

@@ -9,16 +9,35 @@ pub const document_count = 8
 
 pub type Document = Int where 0 <= it < document_count
 
-pub type Request = merge(Document, Document) | are_together(Document, Document)
-pub type Answer = merged(families.Merged) | together(Bool)
+pub type Request =
+  | merge(Document, Document)
+  | keep_apart(Document, Document)
+  | are_together(Document, Document)
+
+pub type Answer =
+  | merged(families.Merged)
+  | forbidden(families.Prohibition)
+  | kept_apart
+  | too_late(families.AlreadyTogether)
+  | together(Bool)
 
 pub fn perform(request: Request) -> Answer {
-  perform_or_fail(request) catch families.UnknownDocument(_) { panic("every Document exists") }
+  perform_or_fail(request) catch failure {
+    match failure {
+      families.Prohibition(prohibition) => :forbidden(prohibition)
+      families.AlreadyTogether(pair) => :too_late(pair)
+      families.UnknownDocument(_) => panic("every Document exists")
+    }
+  }
 }
 
 fn perform_or_fail(request: Request) -> Answer {
   match request {
     :merge(first, second) => :merged(families.merge(first, second))
+    :keep_apart(first, second) => {
+      families.keep_apart(first, second)
+      :kept_apart
+    }
     :are_together(first, second) => :together(families.are_together(first, second))
   }
 }
@@ -28,18 +47,36 @@ pub fn fits(edit model: Model, request: Request, answer: Answer) -> Bool {
   match request {
     :merge(first, second) => {
       if model.are_together(first, second) { return answer == :merged(:already_together) }
+      broken = model.broken_by(first, second)
+      if not broken.is_empty() {
+        return answer is :forbidden(named) and broken.has((named.first, named.second))
+      }
+
       model.links.push((first, second))
       answer == :merged(:joined)
+    }
+    :keep_apart(first, second) => {
+      if model.are_together(first, second) {
+        return answer == :too_late(families.AlreadyTogether { first, second })
+      }
+
+      model.prohibitions.push((min(first, second), max(first, second)))
+      answer == :kept_apart
     }
     :are_together(first, second) => answer == :together(model.are_together(first, second))
   }
 }
 
-// Requests that between them show the whole state of a collection.
+// Requests that between them show the whole state of a collection. The merges at the end would get
+// past a prohibition that had been lost.
 pub fn audit() -> List<Request> {
   var requests = List<Request>()
   for first in 0..document_count {
     for second in 0..first { requests.push(:are_together(first, second)) }
+  }
+
+  for first in 0..document_count {
+    for second in 0..first { requests.push(:merge(first, second)) }
   }
 
   requests

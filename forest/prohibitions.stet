@@ -1,0 +1,45 @@
+// The prohibitions that touch one group.
+//
+// Each prohibition is filed with both of its documents' groups. So two groups have to stay apart
+// exactly when they share one, and a merge can tell without reading or locking any third group.
+
+import ./node { Id }
+
+// Two documents that must stay apart. They're in order so that a pair has only one spelling.
+pub data Pair { lower: Id, higher: Id }
+
+pub type Prohibitions {
+  pub readonly pairs: Set<Pair>,
+
+  // The pair that has been found to stand between this group and another, by that group's root.
+  // It saves a search when a refused merge is tried again. Groups only grow, so it can't go stale.
+  clashes: Map<Id, Pair>,
+}
+
+pub fn Pair.new(first: Id, second: Id) -> Pair {
+  Pair { lower: min(first, second), higher: max(first, second) }
+}
+
+pub fn Prohibitions.new() -> Prohibitions { Prohibitions { pairs: Set(), clashes: Map() } }
+
+pub fn Prohibitions.add_all(edit self, added: [Pair]) {
+  // No prohibition is lost, and none is made up.
+  claim every pair: Pair {
+    @pairs.has(pair) == ((old @pairs).has(pair) or added.has(pair))
+  }
+
+  @pairs.extend(added)
+}
+
+// Returns a prohibition that this group shares with another, and remembers it for `known_clash`.
+pub fn Prohibitions.find_clash(edit self, other_root: Id, other_pairs: [Pair]) -> Pair? {
+  claim (result is none) == every pair in other_pairs { not @pairs.has(pair) }
+  claim if result is some(pair) { @pairs.has(pair) and other_pairs.has(pair) }
+  claim identical(@pairs, old @pairs)
+
+  clash = try other_pairs.first_where(pair => @pairs.has(pair))
+  @clashes[other_root] = clash
+  clash
+}
+
+pub fn Prohibitions.known_clash(self, other_root: Id) -> Pair? { @clashes.get(other_root) }
