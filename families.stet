@@ -3,6 +3,7 @@
 pub module
 
 import ./forest/forest
+import ./forest/listing
 import ./forest/node { Id, Nodes }
 import ./forest/prohibitions { Pair }
 
@@ -78,6 +79,17 @@ pub fn keep_apart(first: Int, second: Int) fails AlreadyTogether | UnknownDocume
 
 pub fn are_together(first: Int, second: Int) -> Bool fails UnknownDocument uses Families, Nodes {
   forest.are_together(id_of(first), id_of(second))
+}
+
+// Returns the members of a document's group, in ascending order, as they were at one moment.
+pub fn group_of(document: Int) -> List<Int> fails UnknownDocument uses Families, Nodes {
+  listing.group_of(id_of(document))
+}
+
+// Returns all of the groups as they were at one moment, in the order of their lowest members. It
+// holds up every merge while it copies one number for each document.
+pub fn groups() -> List<List<Int>> uses Families, Nodes {
+  listing.groups(Families.document_count())
 }
 
 // A port's keys wrap around, so a number that wasn't checked here would reach another document.

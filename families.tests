@@ -49,6 +49,12 @@ test "a prohibition can be repeated, in either order" with Families = new(2) {
   expect merge(1, 0) fails Prohibition { first: 0, second: 1 }
 }
 
+test "listings are in order, and include documents that are alone" with Families = new(6) {
+  expect merge(5, 3) == :joined and merge(4, 2) == :joined and merge(3, 0) == :joined
+  expect groups() == [[0, 3, 5], [1], [2, 4]]
+  expect group_of(5) == [0, 3, 5] and group_of(1) == [1]
+}
+
 test "a number outside the collection is refused" with Families = new(3) {
   document = each(-1, 3, 4, 1 << 32, Int.min_value(), Int.max_value())
   expect merge(0, document) fails UnknownDocument(e) and e.document == document
@@ -56,11 +62,13 @@ test "a number outside the collection is refused" with Families = new(3) {
   expect keep_apart(0, document) fails UnknownDocument(e) and e.document == document
   expect keep_apart(document, 0) fails UnknownDocument(e) and e.document == document
   expect are_together(document, document) fails UnknownDocument(e) and e.document == document
-  expect not are_together(0, 1)
+  expect group_of(document) fails UnknownDocument(e) and e.document == document
+  expect groups() == [[0], [1], [2]]
 }
 
 test "an empty collection has no documents" with Families = new(0) {
   expect merge(0, 0) fails UnknownDocument { document: 0 }
+  expect groups().is_empty()
 }
 
 expect new(-1) fails InvalidCount { count: -1 }

@@ -36,8 +36,9 @@ fn attach(child: Id, parent: Id) {
     Nodes.add_prohibitions(parent, pairs)
   }
 
-  Nodes.adopt(parent, Nodes.size(child))
-  Nodes.become_child(child, parent)
+  parent_members = Nodes.members(parent)
+  Nodes.adopt(parent, Nodes.members(child))
+  Nodes.become_child(child, parent, parent_members)
 }
 
 // Calls `change` with the two documents' roots, while it holds both of their locks. If the
@@ -64,7 +65,7 @@ inline fn with_roots_locked<E>(first: Id, second: Id, change: fn(Id, Id) fails E
 fn is_root(document: Id) -> Bool { Nodes.toward_root(document) == document }
 
 // Returns what was the document's root at some moment in the call. It holds one lock at a time.
-fn find_root(document: Id) -> Id {
+pub fn find_root(document: Id) -> Id {
   var at = document, steps = 0
   loop {
     above = Nodes.toward_root(at)

@@ -9,7 +9,8 @@ pub type Id = u32
 // The first argument of each operation is the document whose node answers it.
 pub locked port Nodes = Node
 
-pub port type Node { role: Role }
+// A group's members form a ring, by `next_member`.
+pub port type Node { next_member: Id, role: Role }
 
 // A node begins as a root. Once it has become a child, it stays one.
 type Role = root(Root) | child(Child)
@@ -20,9 +21,12 @@ data Root { size: u32, prohibitions: Box<Prohibitions>? = none }
 // The shortcut is some ancestor, as near the root as the last search could make it.
 data Child { shortcut: Id }
 
+// What two roots tell each other as they merge.
+pub data Members { size: u32, after_root: Id }
+
 pub fn singletons(count: u32) -> List<Node> {
   // A port can't have an empty list of providers, so an empty collection gets one unused node.
-  List.filled_by(max(count, 1), _ => Node { role: :root(Root { size: 1 }) })
+  List.filled_by(max(count, 1), at => Node { next_member: Id(at), role: :root(Root { size: 1 }) })
 }
 
 // Returns a document that's nearer the root, or this one if it is the root.
@@ -38,7 +42,15 @@ internal fn Node.set_shortcut(edit self, _document: Int, ancestor: Id) {
   @child().shortcut = ancestor
 }
 
-internal fn Node.size(self, _root: Int) -> u32 { @root().size }
+internal fn Node.next_member(self, _document: Int) -> Id { @next_member }
+
+internal fn Node.next_member_if_root(self, _document: Int) -> Id? {
+  if @role is :root(_) { @next_member } else { none }
+}
+
+internal fn Node.members(self, _root: Int) -> Members {
+  Members { size: @root().size, after_root: @next_member }
+}
 
 // The lighter group of a merge goes under the heavier. Counting members keeps the trees shallow,
 // and counting prohibitions keeps a long list of them from being moved in merge after merge.
@@ -67,9 +79,14 @@ internal fn Node.find_clash(edit self, _root: Int, other_root: Id, other_pairs: 
   prohibitions.find_clash(other_root, other_pairs)
 }
 
-internal fn Node.adopt(edit self, _root: Int, size: u32) { @root().size += size }
+// The next two are the halves of a merge. Swapping the roots' next members makes two rings one.
+internal fn Node.adopt(edit self, _root: Int, child_members: Members) {
+  @next_member = child_members.after_root
+  @root().size += child_members.size
+}
 
-internal fn Node.become_child(edit self, _root: Int, parent: Id) {
+internal fn Node.become_child(edit self, _root: Int, parent: Id, parent_members: Members) {
+  @next_member = parent_members.after_root
   @role = :child(Child { shortcut: parent })
 }
 

@@ -17,6 +17,12 @@ pub fn Model.group_of(self, document: Int) -> List<Int> {
   reached.sorted()
 }
 
+pub fn Model.groups(self, document_count: Int) -> List<List<Int>> {
+  var found = List<List<Int>>()
+  for document in 0..document_count { found.push_unique(@group_of(document)) }
+  found
+}
+
 pub fn Model.are_together(self, first: Int, second: Int) -> Bool { @group_of(first).has(second) }
 
 // Returns the prohibitions whose documents would share a group if this link were added.

@@ -62,6 +62,17 @@ test "a prohibition isn't lost while its roots are merged away" {
   )
 }
 
+test "a group's listing has all of a merge or none of it" {
+  race(
+    [:merge(0, 1), :merge(2, 3), :merge(4, 5), :merge(5, 6)],
+    [[:group_of(1), :group_of(3)], [:merge(0, 2)], [:merge(1, 6)]],
+  )
+}
+
+test "a listing of all groups never has a later merge without an earlier one" {
+  race([:merge(3, 4)], [[:groups, :groups], [:merge(0, 1), :merge(6, 7)], [:merge(3, 6)]])
+}
+
 type Script = List<Request> where it.size <= 4
 
 test "any three threads agree with the model" (setup: Script, a: Script, b: Script, c: Script) {

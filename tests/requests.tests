@@ -13,6 +13,8 @@ pub type Request =
   | merge(Document, Document)
   | keep_apart(Document, Document)
   | are_together(Document, Document)
+  | group_of(Document)
+  | groups
 
 pub type Answer =
   | merged(families.Merged)
@@ -20,6 +22,8 @@ pub type Answer =
   | kept_apart
   | too_late(families.AlreadyTogether)
   | together(Bool)
+  | group(List<Int>)
+  | groups(List<List<Int>>)
 
 pub fn perform(request: Request) -> Answer {
   perform_or_fail(request) catch failure {
@@ -39,6 +43,8 @@ fn perform_or_fail(request: Request) -> Answer {
       :kept_apart
     }
     :are_together(first, second) => :together(families.are_together(first, second))
+    :group_of(document) => :group(families.group_of(document))
+    :groups => :groups(families.groups())
   }
 }
 
@@ -64,14 +70,17 @@ pub fn fits(edit model: Model, request: Request, answer: Answer) -> Bool {
       answer == :kept_apart
     }
     :are_together(first, second) => answer == :together(model.are_together(first, second))
+    :group_of(document) => answer == :group(model.group_of(document))
+    :groups => answer == :groups(model.groups(document_count))
   }
 }
 
 // Requests that between them show the whole state of a collection. The merges at the end would get
 // past a prohibition that had been lost.
 pub fn audit() -> List<Request> {
-  var requests = List<Request>()
+  var requests: List<Request> = [:groups]
   for first in 0..document_count {
+    requests.push(:group_of(first))
     for second in 0..first { requests.push(:are_together(first, second)) }
   }
 
