@@ -2,6 +2,7 @@
 
 pub module
 
+import ./forest/chains
 import ./forest/forest
 import ./forest/listing
 import ./forest/node { Id, Nodes }
@@ -23,6 +24,7 @@ pub Collection is Families {
   fn document_count(self) -> Size { @document_count }
 }
 
+pub type Link = chains.Link
 pub type Merged = joined | already_together
 
 // Two documents that were declared separate, with the lower number first. A refused merge fails
@@ -90,6 +92,12 @@ pub fn group_of(document: Int) -> List<Int> fails UnknownDocument uses Families,
 // holds up every merge while it copies one number for each document.
 pub fn groups() -> List<List<Int>> uses Families, Nodes {
   listing.groups(Families.document_count())
+}
+
+// Returns the merges that lead from one document to the other, or none if they're in different
+// groups. Only a merge that returned `:joined` is a link, so a chain never changes.
+pub fn chain(from: Int, to: Int) -> List<Link>? fails UnknownDocument uses Families, Nodes {
+  chains.chain(id_of(from), id_of(to))
 }
 
 // A port's keys wrap around, so a number that wasn't checked here would reach another document.

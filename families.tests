@@ -55,6 +55,31 @@ test "listings are in order, and include documents that are alone" with Families
   expect group_of(5) == [0, 3, 5] and group_of(1) == [1]
 }
 
+test "a chain goes by the documents that were merged, and not by their roots"
+    with Families = new(6) {
+  for (first, second) in [(0, 1), (2, 3), (3, 1), (4, 2)] { expect merge(first, second) == :joined }
+  expect merge(0, 4) == :already_together
+  expect chain(0, 4) == links_through([0, 1, 3, 2, 4])
+  expect chain(2, 1) == links_through([2, 3, 1])
+  expect chain(3, 3) == links_through([3])
+  expect chain(0, 5) is none
+}
+
+test "a long chain is found in the deepest tree that merges can make" with Families = new(4096) {
+  for level in 0..12 {
+    for middle in (1 << level)..4096 by 2 << level { expect merge(middle - 1, middle) == :joined }
+  }
+
+  everything = List.filled_by(4096, document => document)
+  expect groups() == [everything] and group_of(4095) == everything
+  expect chain(0, 4095) == links_through(everything)
+  expect chain(4095, 0) == links_through(everything.reversed())
+}
+
+fn links_through(path: [Int]) -> List<Link> {
+  List.filled_by(path.size - 1, at => Link { from: path[at], to: path[at + 1] })
+}
+
 test "a number outside the collection is refused" with Families = new(3) {
   document = each(-1, 3, 4, 1 << 32, Int.min_value(), Int.max_value())
   expect merge(0, document) fails UnknownDocument(e) and e.document == document
@@ -62,6 +87,8 @@ test "a number outside the collection is refused" with Families = new(3) {
   expect keep_apart(0, document) fails UnknownDocument(e) and e.document == document
   expect keep_apart(document, 0) fails UnknownDocument(e) and e.document == document
   expect are_together(document, document) fails UnknownDocument(e) and e.document == document
+  expect chain(0, document) fails UnknownDocument(e) and e.document == document
+  expect chain(document, 0) fails UnknownDocument(e) and e.document == document
   expect group_of(document) fails UnknownDocument(e) and e.document == document
   expect groups() == [[0], [1], [2]]
 }

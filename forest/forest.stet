@@ -1,15 +1,15 @@
 // Finds, locks and joins roots, while other threads do the same.
 
-import ./node { Id, Nodes }
+import ./node { Id, MergeRecord, Nodes }
 import ./prohibitions { Pair }
 
 // Returns false if the two were in one group already, and fails with a prohibition that forbids it.
 pub fn merge(first: Id, second: Id) -> Bool {
   with_roots_locked(first, second, (first_root, second_root) => {
     if Nodes.weight(first_root) < Nodes.weight(second_root) {
-      attach(first_root, second_root)
+      attach(first_root, second_root, first, second)
     } else {
-      attach(second_root, first_root)
+      attach(second_root, first_root, second, first)
     }
   })
 }
@@ -28,7 +28,7 @@ pub fn are_together(first: Id, second: Id) -> Bool {
 }
 
 // Both roots must be locked. Nothing is undone by a failure, so that has to come first.
-fn attach(child: Id, parent: Id) {
+fn attach(child: Id, parent: Id, child_end: Id, parent_end: Id) {
   if Nodes.known_clash(parent, child) is some(clash) { fail clash }
   pairs = Nodes.prohibitions(child)
   if not pairs.is_empty() {
@@ -37,8 +37,11 @@ fn attach(child: Id, parent: Id) {
   }
 
   parent_members = Nodes.members(parent)
-  Nodes.adopt(parent, Nodes.members(child))
-  Nodes.become_child(child, parent, parent_members)
+  child_members = Nodes.members(child)
+  size = parent_members.size + child_members.size
+  record = MergeRecord { parent, child_end, parent_end, size }
+  Nodes.adopt(parent, child_members)
+  Nodes.become_child(child, record, parent_members.after_root)
 }
 
 // Calls `change` with the two documents' roots, while it holds both of their locks. If the

@@ -19,7 +19,11 @@ type Role = root(Root) | child(Child)
 data Root { size: u32, prohibitions: Box<Prohibitions>? = none }
 
 // The shortcut is some ancestor, as near the root as the last search could make it.
-data Child { shortcut: Id }
+data Child { shortcut: Id, record: MergeRecord }
+
+// The merge that made a root into a child. The ends are the two documents that the caller named,
+// one in each group. The size is the merged group's, so it grows with each merge of that group.
+pub data MergeRecord { parent: Id, child_end: Id, parent_end: Id, size: u32 }
 
 // What two roots tell each other as they merge.
 pub data Members { size: u32, after_root: Id }
@@ -40,6 +44,11 @@ internal fn Node.toward_root(self, document: Int) -> Id {
 // A slow thread may overwrite a better shortcut. That's harmless, as an ancestor stays an ancestor.
 internal fn Node.set_shortcut(edit self, _document: Int, ancestor: Id) {
   @child().shortcut = ancestor
+}
+
+// Returns none for a root.
+internal fn Node.merge_record(self, _document: Int) -> MergeRecord? {
+  if @role is :child(child) { child.record } else { none }
 }
 
 internal fn Node.next_member(self, _document: Int) -> Id { @next_member }
@@ -85,9 +94,9 @@ internal fn Node.adopt(edit self, _root: Int, child_members: Members) {
   @root().size += child_members.size
 }
 
-internal fn Node.become_child(edit self, _root: Int, parent: Id, parent_members: Members) {
-  @next_member = parent_members.after_root
-  @role = :child(Child { shortcut: parent })
+internal fn Node.become_child(edit self, _root: Int, record: MergeRecord, after_parent: Id) {
+  @next_member = after_parent
+  @role = :child(Child { shortcut: record.parent, record })
 }
 
 fn Node.root(self) -> edit Root {

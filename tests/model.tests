@@ -25,6 +25,19 @@ pub fn Model.groups(self, document_count: Int) -> List<List<Int>> {
 
 pub fn Model.are_together(self, first: Int, second: Int) -> Bool { @group_of(first).has(second) }
 
+// Whether the steps lead from one document to the other by accepted links, visiting none twice.
+pub fn Model.is_chain(self, start: Int, end: Int, steps: [(Int, Int)]) -> Bool {
+  var at = start, visited: List<Int> = [start]
+  for (from, to) in steps {
+    if from != at or visited.has(to) { return false }
+    if not (@links.has((from, to)) or @links.has((to, from))) { return false }
+    visited.push(to)
+    at = to
+  }
+
+  at == end
+}
+
 // Returns the prohibitions whose documents would share a group if this link were added.
 pub fn Model.broken_by(self, first: Int, second: Int) -> List<(Int, Int)> {
   linked = Model { links: @links + [(first, second)] }

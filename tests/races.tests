@@ -73,6 +73,13 @@ test "a listing of all groups never has a later merge without an earlier one" {
   race([:merge(3, 4)], [[:groups, :groups], [:merge(0, 1), :merge(6, 7)], [:merge(3, 6)]])
 }
 
+test "a chain is whole while its group is merged into another" {
+  race(
+    [:merge(0, 1), :merge(3, 4), :merge(5, 6), :merge(4, 6)],
+    [[:chain(1, 2), :chain(2, 5)], [:merge(2, 0)], [:merge(1, 3)]],
+  )
+}
+
 type Script = List<Request> where it.size <= 4
 
 test "any three threads agree with the model" (setup: Script, a: Script, b: Script, c: Script) {

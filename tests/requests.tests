@@ -15,6 +15,7 @@ pub type Request =
   | are_together(Document, Document)
   | group_of(Document)
   | groups
+  | chain(Document, Document)
 
 pub type Answer =
   | merged(families.Merged)
@@ -24,6 +25,7 @@ pub type Answer =
   | together(Bool)
   | group(List<Int>)
   | groups(List<List<Int>>)
+  | chain(List<families.Link>?)
 
 pub fn perform(request: Request) -> Answer {
   perform_or_fail(request) catch failure {
@@ -45,6 +47,7 @@ fn perform_or_fail(request: Request) -> Answer {
     :are_together(first, second) => :together(families.are_together(first, second))
     :group_of(document) => :group(families.group_of(document))
     :groups => :groups(families.groups())
+    :chain(from, to) => :chain(families.chain(from, to))
   }
 }
 
@@ -72,6 +75,11 @@ pub fn fits(edit model: Model, request: Request, answer: Answer) -> Bool {
     :are_together(first, second) => answer == :together(model.are_together(first, second))
     :group_of(document) => answer == :group(model.group_of(document))
     :groups => answer == :groups(model.groups(document_count))
+    :chain(from, to) => {
+      if not model.are_together(from, to) { return answer is :chain(none) }
+      :chain(some(links)) = answer else return false
+      model.is_chain(from, to, links.map(link => (link.from, link.to)))
+    }
   }
 }
 
@@ -81,7 +89,9 @@ pub fn audit() -> List<Request> {
   var requests: List<Request> = [:groups]
   for first in 0..document_count {
     requests.push(:group_of(first))
-    for second in 0..first { requests.push(:are_together(first, second)) }
+    for second in 0..first {
+      requests.extend([:are_together(first, second), :chain(first, second)])
+    }
   }
 
   for first in 0..document_count {
