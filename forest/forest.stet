@@ -1,30 +1,56 @@
 // Finds, locks and joins roots, while other threads do the same.
+//
+// `atomic` takes its locks in a fixed order, however the keys are given, so it can't deadlock. The
+// blocks can't share a helper that takes a closure: a block that reaches the nodes through one
+// takes every lock, whatever keys it names.
 
 import ./node { Id, MergeRecord, Nodes }
 import ./prohibitions { Pair }
 
+// Two documents' roots, as they were last seen. Another thread may merge either away before they're
+// locked, so each call below rechecks them. Its next try then finds a higher root, so it
+// makes no more tries than the trees have levels.
+data Roots { first: Id, second: Id }
+
 // Returns false if the two were in one group already, and fails with a prohibition that forbids it.
 pub fn merge(first: Id, second: Id) -> Bool {
-  with_roots_locked(first, second, (first_root, second_root) => {
-    if Nodes.weight(first_root) < Nodes.weight(second_root) {
-      attach(first_root, second_root, first, second)
-    } else {
-      attach(second_root, first_root, second, first)
+  while separate_roots(first, second) is some(roots) {
+    atomic Nodes[roots.first, roots.second] {
+      if not roots.are_current() { continue }
+      if Nodes.weight(roots.first) < Nodes.weight(roots.second) {
+        attach(roots.first, roots.second, first, second)
+      } else {
+        attach(roots.second, roots.first, second, first)
+      }
+
+      return true
     }
-  })
+  }
+
+  false
 }
 
 // Returns false, and changes nothing, if the two are in one group.
 pub fn keep_apart(first: Id, second: Id) -> Bool {
-  pair = Pair(first, second)
-  with_roots_locked(first, second, (first_root, second_root) => {
-    Nodes.add_prohibitions(first_root, [pair])
-    Nodes.add_prohibitions(second_root, [pair])
-  })
+  while separate_roots(first, second) is some(roots) {
+    atomic Nodes[roots.first, roots.second] {
+      if not roots.are_current() { continue }
+      Nodes.add_prohibitions(roots.first, [Pair(first, second)])
+      Nodes.add_prohibitions(roots.second, [Pair(first, second)])
+      return true
+    }
+  }
+
+  false
 }
 
 pub fn are_together(first: Id, second: Id) -> Bool {
-  not with_roots_locked(first, second, (_, _) => {})
+  while separate_roots(first, second) is some(roots) {
+    // If the first is still a root, then both were at the moment when the second was found.
+    if is_root(roots.first) { return false }
+  }
+
+  true
 }
 
 // Both roots must be locked. Nothing is undone by a failure, so that has to come first.
@@ -44,26 +70,14 @@ fn attach(child: Id, parent: Id, child_end: Id, parent_end: Id) {
   Nodes.become_child(child, record, parent_members.after_root)
 }
 
-// Calls `change` with the two documents' roots, while it holds both of their locks. If the
-// documents are in one group, it returns false instead.
-inline fn with_roots_locked<E>(first: Id, second: Id, change: fn(Id, Id) fails E) -> Bool fails E {
-  var first_root = first, second_root = second
-  loop {
-    first_root = find_root(first_root)
-    second_root = find_root(second_root)
-    if first_root == second_root { return false }
-
-    // `atomic` takes its locks in a fixed order, however the keys are given.
-    atomic Nodes[first_root, second_root] {
-      // Another thread may have merged either root away since it was found. The next pass then
-      // starts higher in that tree, so there are no more passes than the trees have levels.
-      if is_root(first_root) and is_root(second_root) {
-        change(first_root, second_root)
-        return true
-      }
-    }
-  }
+// Returns none if the documents share a root. That needs no recheck, since groups never split.
+fn separate_roots(first: Id, second: Id) -> Roots? {
+  first_root = find_root(first)
+  second_root = find_root(second)
+  if first_root == second_root { none } else { Roots { first: first_root, second: second_root } }
 }
+
+fn Roots.are_current(self) -> Bool { is_root(@first) and is_root(@second) }
 
 fn is_root(document: Id) -> Bool { Nodes.toward_root(document) == document }
 
