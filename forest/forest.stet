@@ -1,4 +1,6 @@
-// Finds, locks and joins roots, while other threads do the same.
+// Changes groups, while other threads do the same. Each change finds two roots, locks them, and
+// rechecks that they're still roots. If another thread has merged one away, the next try finds a
+// higher root, so there are no more tries than the trees have levels.
 //
 // `atomic` takes its locks in a fixed order, however the keys are given, so it can't deadlock. The
 // blocks can't share a helper that takes a closure: a block that reaches the nodes through one
@@ -6,11 +8,7 @@
 
 import ./node { Id, MergeRecord, Nodes }
 import ./prohibitions { Pair }
-
-// Two documents' roots, as they were last seen. Another thread may merge either away before they're
-// locked, so each call below rechecks them. Its next try then finds a higher root, so it
-// makes no more tries than the trees have levels.
-data Roots { first: Id, second: Id }
+import ./search { separate_roots }
 
 // Returns false if the two were in one group already, and fails with a prohibition that forbids it.
 pub fn merge(first: Id, second: Id) -> Bool {
@@ -46,8 +44,9 @@ pub fn keep_apart(first: Id, second: Id) -> Bool {
 
 pub fn are_together(first: Id, second: Id) -> Bool {
   while separate_roots(first, second) is some(roots) {
-    // If the first is still a root, then both were at the moment when the second was found.
-    if is_root(roots.first) { return false }
+    // A child never becomes a root again. So if each is still a root, then both were when the
+    // search ended, and they needn't be locked together.
+    if roots.are_current() { return false }
   }
 
   true
@@ -68,29 +67,4 @@ fn attach(child: Id, parent: Id, child_end: Id, parent_end: Id) {
   record = MergeRecord { parent, child_end, parent_end, size }
   Nodes.adopt(parent, child_members)
   Nodes.become_child(child, record, parent_members.after_root)
-}
-
-// Returns none if the documents share a root. That needs no recheck, since groups never split.
-fn separate_roots(first: Id, second: Id) -> Roots? {
-  first_root = find_root(first)
-  second_root = find_root(second)
-  if first_root == second_root { none } else { Roots { first: first_root, second: second_root } }
-}
-
-fn Roots.are_current(self) -> Bool { is_root(@first) and is_root(@second) }
-
-fn is_root(document: Id) -> Bool { Nodes.toward_root(document) == document }
-
-// Returns what was the document's root at some moment in the call. It holds one lock at a time.
-pub fn find_root(document: Id) -> Id {
-  var at = document, steps = 0
-  loop {
-    above = Nodes.toward_root(at)
-    if above == at { break }
-    at = above
-    steps += 1
-  }
-
-  if steps > 1 { Nodes.set_shortcut(document, at) }
-  at
 }

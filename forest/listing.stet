@@ -1,13 +1,13 @@
 // Lists groups as they were at one moment, while other threads go on merging.
 
-import ./forest
 import ./node { Id, Nodes }
+import ./search
 
 // Returns the members of a document's group, in ascending order.
 pub fn group_of(document: Id) -> List<Int> {
   var root = document
   loop {
-    root = forest.find_root(root)
+    root = search.find_root(root)
     if Nodes.next_member_if_root(root) is some(next) { return members(root, next) }
   }
 }

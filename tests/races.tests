@@ -47,6 +47,13 @@ test "two documents stay together while their root moves" {
   )
 }
 
+test "two documents stay together when a new shortcut jumps over the root that one has found" {
+  race(
+    [:merge(0, 1), :merge(2, 3), :merge(0, 2), :merge(4, 5), :merge(4, 6), :merge(4, 7)],
+    [[:are_together(3, 0)], [:merge(4, 0), :group_of(2)]],
+  )
+}
+
 test "of a merge and a prohibition that contradict each other, one is refused" {
   race([:merge(0, 1), :merge(2, 3)], [[:merge(0, 2)], [:keep_apart(3, 1)]])
 }
