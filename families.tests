@@ -101,3 +101,24 @@ test "an empty collection has no documents" with Families = new(0) {
 expect new(-1) fails InvalidCount { count: -1 }
 expect new(max_documents + 1) fails InvalidCount { .. }
 expect new(max_documents) succeeds
+
+// Each of these two would take billions of steps, and so time out, without the saving that it
+// names.
+const many = 50_000
+
+test "a long list of prohibitions isn't searched for each small group" with Families = new(many) {
+  for document in 1..many { keep_apart(0, document) }
+  for document in 1..many {
+    expect merge(document, 0) fails Prohibition(e) and e.first == 0 and e.second == document
+  }
+}
+
+test "a refusal that's repeated doesn't search again" with Families = new(many) {
+  for document in 2..many {
+    keep_apart(0, document)
+    keep_apart(1, document)
+  }
+
+  keep_apart(0, 1)
+  for _ in 0..many { expect merge(0, 1) fails Prohibition { first: 0, second: 1 } }
+}

@@ -62,7 +62,7 @@ internal fn Node.members(self, _root: Int) -> Members {
 }
 
 // The lighter group of a merge goes under the heavier. Counting members keeps the trees shallow,
-// and counting prohibitions keeps a long list of them from being moved in merge after merge.
+// and counting prohibitions keeps a long list of them from being searched in merge after merge.
 internal fn Node.weight(self, _root: Int) -> Int {
   root = @root()
   Int(root.size) + (root.prohibitions?.pairs.size else 0)
