@@ -102,6 +102,13 @@ expect new(-1) fails InvalidCount { count: -1 }
 expect new(max_documents + 1) fails InvalidCount { .. }
 expect new(max_documents) succeeds
 
+test "each failure says what was wrong" {
+  expect "{Prohibition { first: 1, second: 2 }}" == "documents 1 and 2 must stay apart"
+  expect "{AlreadyTogether { first: 2, second: 1 }}" == "documents 2 and 1 are already in one group"
+  expect "{UnknownDocument { document: 9 }}" == "there is no document 9"
+  expect "{InvalidCount { count: -1 }}" == "a collection has 0 to 4294967295 documents, not -1"
+}
+
 // Each of these two would take billions of steps, and so time out, without the saving that it
 // names.
 const many = 50_000
