@@ -114,6 +114,7 @@ test "each failure says what was wrong" {
 const many = 50_000
 
 test "a long list of prohibitions isn't searched for each small group" with Families = new(many) {
+  set_time_limit(10s)
   for document in 1..many { keep_apart(0, document) }
   for document in 1..many {
     expect merge(document, 0) fails Prohibition(e) and e.first == 0 and e.second == document
@@ -121,6 +122,7 @@ test "a long list of prohibitions isn't searched for each small group" with Fami
 }
 
 test "a refusal that's repeated doesn't search again" with Families = new(many) {
+  set_time_limit(10s)
   for document in 2..many {
     keep_apart(0, document)
     keep_apart(1, document)

@@ -15,6 +15,7 @@ pub type Prohibitions {
   // It saves a search when a refused merge is tried again. Groups only grow, so it can't go stale.
   clashes: Map<Id, Pair>,
 }
+  claim every _, pair in @clashes { @pairs.has(pair) }
 
 pub fn Pair.new(first: Id, second: Id) -> Pair {
   Pair { lower: min(first, second), higher: max(first, second) }
@@ -36,6 +37,14 @@ pub fn Prohibitions.find_clash(edit self, other_root: Id, other_pairs: [Pair]) -
   claim (result is none) == every pair in other_pairs { not @pairs.has(pair) }
   claim if result is some(pair) { @pairs.has(pair) and other_pairs.has(pair) }
   claim identical(@pairs, old @pairs)
+  claim every root: Id {
+    @known_clash(root)
+      == if root == other_root and result is not none {
+        result
+      } else {
+        (old self).known_clash(root)
+      }
+  }
 
   clash = try other_pairs.first_where(pair => @pairs.has(pair))
   @clashes[other_root] = clash
