@@ -4,22 +4,33 @@ import cores
 import families { Families }
 import random
 
-// A merge's two documents are either from one folder or from anywhere. The second kind soon makes
-// one huge group, whose root every thread needs.
-type Workload = folders | anywhere
+// How a thread chooses its documents. All but the last pair one with another from its folder.
+// - `boxes`: each thread works through a range of its own.
+// - `queue`: the threads take neighboring folders in turn.
+// - `folders`: at random.
+// - `anywhere`: both at random. That soon makes huge groups, whose roots every thread needs.
+type Workload = boxes | queue | folders | anywhere
 
 const folder_size = 16
-const merges_per_document = 2
+const calls_per_document = 2
 const calls_per_prohibition = 100
 
-fn scan(workload: Workload, thread: Int, call_count: Int) {
+fn scan(workload: Workload, thread: Int, threads: Int) {
   count = Families.document_count()
+  share = count / threads
   var rng = random.new(thread)
-  for call in 0..call_count {
-    first = rng.below(count)
-    second = match workload {
-      :folders => (first - first % folder_size + rng.below(folder_size)) % count
-      :anywhere => rng.below(count)
+  for call in 0..share * calls_per_document {
+    done = call / calls_per_document
+    first = match workload {
+      :boxes => thread * share + done
+      :queue => ((done / folder_size * threads + thread) * folder_size + done % folder_size) % count
+      :folders | :anywhere => rng.below(count)
+    }
+
+    second = if workload is :anywhere {
+      rng.below(count)
+    } else {
+      (first - first % folder_size + rng.below(folder_size)) % count
     }
 
     // Refusals are a normal part of the load.
@@ -54,13 +65,11 @@ fn main() -> u8 {
   }
 
   collection = families.new(count)
-  call_count = count * merges_per_document
   for workload in Workload.all {
-    Console.print("{call_count} calls, {workload.name}")
+    Console.print("{count * calls_per_document} calls, {workload.name}")
     for threads in [1, 2, 4, 16] {
       with Families = collection {
-        elapsed =
-          time(() => cores.each(threads, thread => scan(workload, thread, call_count / threads)))
+        elapsed = time(() => cores.each(threads, thread => scan(workload, thread, threads)))
         Console.print("  {threads.with_noun("thread", "threads")}: {elapsed.ms()} ms")
         if threads == 16 { time_reading() }
       }
