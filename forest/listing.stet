@@ -1,22 +1,14 @@
 // Lists groups as they were at one moment, while other threads go on merging.
 
 import ./node { Id, Nodes }
-import ./search
 
-// Returns the members of a document's group, in ascending order.
+// Returns the members of a document's group, in ascending order, holding one lock at a time.
+//
+// A merge only changes a ring at its root, and the walk passes just one node that's a root as it's
+// read. So it finds exactly the ring of that moment, whatever is merged before or after.
 pub fn group_of(document: Id) -> List<Int> {
-  var root = document
-  loop {
-    root = search.find_root(root)
-    if Nodes.next_member_if_root(root) is some(next) { return members(root, next) }
-  }
-}
-
-// A merge only changes a ring at its root. So the root's `next` fixes the whole group as it was
-// when that was read, and the rest can be walked without holding the group's lock.
-fn members(root: Id, next: Id) -> List<Int> {
-  var found: List<Int> = [root], at = next
-  while at != root {
+  var found: List<Int> = [document], at = Nodes.next_member(document)
+  while at != document {
     found.push(at)
     at = Nodes.next_member(at)
   }

@@ -53,10 +53,6 @@ internal fn Node.merge_record(self, _document: Int) -> MergeRecord? {
 
 internal fn Node.next_member(self, _document: Int) -> Id { @next_member }
 
-internal fn Node.next_member_if_root(self, _document: Int) -> Id? {
-  if @role is :root(_) { @next_member } else { none }
-}
-
 internal fn Node.members(self, _root: Int) -> Members {
   Members { size: @root().size, after_root: @next_member }
 }

@@ -8,16 +8,9 @@ pub data Roots { first: Id, second: Id }
 // A walk from a document toward its root.
 type Climb { start: Id, at: Id, steps: Int = 0, is_at_root: Bool = false }
 
-pub fn is_root(document: Id) -> Bool { Nodes.toward_root(document) == document }
+fn is_root(document: Id) -> Bool { Nodes.toward_root(document) == document }
 
 pub fn Roots.are_current(self) -> Bool { is_root(@first) and is_root(@second) }
-
-pub fn find_root(document: Id) -> Id {
-  var climb = Climb(document)
-  while not climb.is_at_root { climb.step() }
-  climb.leave_shortcut()
-  climb.at
-}
 
 // Returns none if the documents are in one group. That needs no recheck, since groups never split.
 pub fn separate_roots(first: Id, second: Id) -> Roots? {
