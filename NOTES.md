@@ -3,6 +3,7 @@
 ## Open questions
 - **Can a merge or a prohibition be taken back?** SPEC.md doesn't say, so both are permanent. To undo a mistake, replay the other decisions into a new collection.
 - **Do documents arrive after work has begun?** SPEC.md doesn't say, so a collection's size is fixed when it's made. A caller that expects more can leave spare numbers, which are listed as groups of one.
+- **May programs add the package as `trusted`?** Stet only lets a trusted package use `atomic`, which is what locks two roots in a fixed order and can't be stopped halfway. It's assumed that they may.
 
 ## Rules that must always hold
 1. Two documents declared separate never share a group.
@@ -11,4 +12,12 @@
 4. Every document is in exactly one group, with just the documents that accepted merges lead to.
 5. A listing never shows half a merge: it shows the groups as they were at one moment.
 6. The chain between two documents leads from one to the other, by merges that really were accepted.
-7. Threads never deadlock, and a merge locks no other groups than its own two.
+7. Threads never deadlock, and a merge asks for no locks outside its own two groups.
+
+## Other rules
+- A document is together with itself. Merging it with itself returns `:already_together`, keeping it apart from itself is refused, and its chain to itself is empty.
+- Repeating a prohibition, in either order, succeeds and changes nothing.
+- A refusal names its prohibition with the lower number first. If several are responsible, it names any one of them.
+- Only a merge that joined two groups is a link. So there's one chain between two documents, and a later, more direct match doesn't shorten it.
+- Of a merge and a prohibition that contradict each other, the one that locks the roots first wins.
+- A collection is only in memory, and lasts until its `with` block ends.
