@@ -38,7 +38,7 @@ Each call takes effect at one moment, and one that fails changes no group or pro
 demo/main.stet is a fuller example. Run it with `stet build demo/main.stet -o tmp/demo && tmp/demo`.
 
 ## How it works
-A merge finds both roots, locks them in a fixed order, rechecks them, and puts the lighter group under the heavier. Each prohibition is filed with both of its groups, so the merge is refused just when the two roots share one. Only a root's members and links ever change, which lets `group_of` and `chain` work without keeping a group locked.
+A merge finds both roots, locks them in a fixed order, rechecks them, and puts the lighter group under the heavier. Each prohibition is filed with both of its groups, so the merge is refused just when the two roots share one. A merge records its members and its link in the two roots alone, which lets `group_of` and `chain` work without keeping a group locked.
 
 Two things can make unrelated calls wait. Stet's runtime spreads the documents over a fixed number of real locks (256, as measured), so two roots occasionally share one. And `groups()` holds every lock while it copies one number for each document.
 
