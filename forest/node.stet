@@ -90,7 +90,8 @@ internal fn Node.adopt(edit self, _root: Int, child_members: Members) {
   @root().size += child_members.size
 }
 
-internal fn Node.become_child(edit self, _root: Int, record: MergeRecord, after_parent: Id) {
+// This is public so that test/listing.stet can build a tree that no merges would.
+pub fn Node.become_child(edit self, _root: Int, record: MergeRecord, after_parent: Id) {
   @next_member = after_parent
   @role = :child(Child { shortcut: record.parent, record })
 }
