@@ -1,5 +1,6 @@
 // Lists groups as they were at one moment, while other threads go on merging.
 
+import ./history { Join, are_joined, root_of }
 import ./node { Id, Nodes }
 
 // Returns the members of a document's group, in ascending order, holding one lock at a time.
@@ -22,18 +23,125 @@ pub fn groups(document_count: Size) -> List<List<Int>> {
   group_by_root(atomic Nodes { List.filled_by(document_count, at => Nodes.toward_root(at)) })
 }
 
-// Each document points toward its root, and a root points at itself. The groups come out in the
-// order of their lowest members, and each is in ascending order.
+// Each document points at a member of its group, and only a root points at itself.
+pub spec fn point_toward_roots(pointers: [Id], joins: [Join]) -> Bool {
+  every document, pointer in pointers {
+    are_joined(joins, document, pointer)
+      and (pointer != document or root_of(joins, document) == document)
+  }
+}
+
+// Each of the documents is listed exactly once, and nothing else is.
+pub spec fn lists_each_once(listed: [List<Int>], document_count: Int) -> Bool {
+  (every document in 0..document_count {
+    any group in listed { group.has(document) }
+  })
+    and (every group in listed {
+      every member in group { 0 <= member < document_count }
+    })
+    and every g, group in listed {
+      every h, other in listed {
+        every i, member in group {
+          every j, other_member in other { member != other_member or (g == h and i == j) }
+        }
+      }
+    }
+}
+
+// Two documents are listed together just when the merges have joined them.
+pub spec fn lists_by_group(listed: [List<Int>], joins: [Join]) -> Bool {
+  every g, group in listed {
+    every h, other in listed {
+      every member in group {
+        every other_member in other { are_joined(joins, member, other_member) == (g == h) }
+      }
+    }
+  }
+}
+
+// Each group is in ascending order, and the groups are in the order of their lowest members.
+pub spec fn is_in_order(listed: [List<Int>]) -> Bool {
+  (every group in listed {
+    group.size > 0 and every j in 0..group.size {
+      every i in 0..j { group[i] < group[j] }
+    }
+  }) and every g in 1..listed.size { listed[g - 1][0] < listed[g][0] }
+}
+
 fn group_by_root(take pointers: List<Id>) -> List<List<Int>> {
+  claim lists_each_once(result, pointers.size) and is_in_order(result)
+  claim every joins: List<Join> {
+    if point_toward_roots(pointers, joins) { lists_by_group(result, joins) }
+  }
+
+  gather(follow_to_roots(pointers))
+}
+
+fn follow_to_roots(take pointers: List<Id>) -> List<Id> {
+  claim result.size == pointers.size
+  claim every joins: List<Join> {
+    if point_toward_roots(pointers, joins) {
+      every document, root in result { root == root_of(joins, document) }
+    }
+  }
+
   var roots = pointers
   for document in 0..roots.size {
+    invariant every joins: List<Join> {
+      if point_toward_roots(old pointers, joins) {
+        point_toward_roots(roots, joins)
+          and every done in 0..document { roots[done] == root_of(joins, done) }
+      }
+    }
+
     var root = roots[document]
-    while roots[root] != root { root = roots[root] }
+    while roots[root] != root {
+      invariant every joins: List<Join> {
+        if point_toward_roots(roots, joins) { are_joined(joins, document, root) }
+      }
+
+      root = roots[root]
+    }
+
     roots[document] = root
+  }
+
+  roots
+}
+
+// Makes a list of the documents that have each root.
+fn gather(roots: [Id]) -> List<List<Int>> {
+  claim lists_each_once(result, roots.size) and is_in_order(result)
+  claim every g, group in result {
+    every h, other in result {
+      every member in group {
+        every other_member in other { (roots.get(member) == roots.get(other_member)) == (g == h) }
+      }
+    }
   }
 
   var found = List<List<Int>>(), position_by_root = List<u32?>.filled(roots.size, none)
   for document, root in roots {
+    invariant is_in_order(found)
+    invariant every g, group in found {
+      every member in group {
+        0 <= member < document
+          and roots[member] < roots.size
+          and position_by_root[roots[member]] is some(position)
+          and position == g
+      }
+    }
+
+    invariant every r, slot in position_by_root {
+      if slot is some(position) { position < found.size and roots[found[position][0]] == r }
+    }
+
+    invariant every done in 0..document {
+      roots[done] < roots.size
+        and position_by_root[roots[done]] is some(position)
+        and found[position].has(done)
+    }
+
     if position_by_root[root] is some(position) {
       found[position].push(document)
     } else {
