@@ -42,3 +42,59 @@ pub proof fn root_is_its_own_root(joins: [Join], document: Int) {
   about root_of(joins, document)
   claim root_of(joins, root_of(joins, document)) == root_of(joins, document)
 }
+
+// How many members a root's group has.
+pub spec fn size_under(joins: [Join], root: Int) -> Int {
+  claim result >= 1
+
+  last = joins.last() else return 1
+  before = earlier(joins)
+  if root != root_of(before, last.parent_end) { return size_under(before, root) }
+  size_under(before, root) + size_under(before, root_of(before, last.child_end))
+}
+
+pub spec fn group_size(joins: [Join], document: Int) -> Int {
+  size_under(joins, root_of(joins, document))
+}
+
+// Returns none for a root.
+pub spec fn adoption_of(joins: [Join], document: Int) -> Adoption? {
+  last = joins.last() else return none
+  before = earlier(joins)
+  if document != root_of(before, last.child_end) { return adoption_of(before, document) }
+  parent = root_of(before, last.parent_end)
+  Adoption { parent, join: last, size: size_under(joins, parent) }
+}
+
+pub proof fn children_were_adopted(joins: [Join], document: Int) {
+  require is_history(joins)
+
+  about adoption_of(joins, document)
+  claim (adoption_of(joins, document) is none) == (root_of(joins, document) == document)
+  claim if adoption_of(joins, document) is some(adoption) {
+    2 <= adoption.size <= group_size(joins, document)
+  }
+}
+
+// A number that rises on the way from a document to its root.
+pub spec fn rank(joins: [Join], document: Int) -> Int {
+  adoption_of(joins, document)?.size else (group_size(joins, document) + 1)
+}
+
+// Whether a document may point at `upper`, which has to be nearer the root of the same group.
+pub spec fn is_above(joins: [Join], upper: Int, document: Int) -> Bool {
+  are_joined(joins, upper, document) and rank(joins, upper) > rank(joins, document)
+}
+
+// What a thread has read of a child stays true, whatever another thread merges next.
+pub proof fn a_merge_undoes_nothing(joins: [Join], join: Join, document: Int, other: Int) {
+  spec later = joins + [join]
+
+  require is_history(later)
+
+  claim if are_joined(joins, other, document) { are_joined(later, other, document) }
+  claim if is_above(joins, other, document) { is_above(later, other, document) }
+  claim if adoption_of(joins, document) is some(adoption) {
+    adoption_of(later, document) == adoption
+  }
+}

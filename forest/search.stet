@@ -1,5 +1,6 @@
 // Finds roots. A search holds one lock at a time, so what it finds may be out of date at once.
 
+import ./history { Join, are_joined, is_above }
 import ./node { Id, Nodes }
 
 // Two documents' roots, as they were last seen.
@@ -8,30 +9,92 @@ pub data Roots { first: Id, second: Id }
 // A walk from a document toward its root.
 type Climb { start: Id, at: Id, steps: Int = 0, is_at_root: Bool = false }
 
-fn is_root(document: Id) -> Bool { Nodes.toward_root(document) == document }
+// Claims can't see the calls of a port that a proof provides, so they name this function.
+fn toward_root(document: Id) -> Id { Nodes.toward_root(document) }
+
+// Each pointer that has been read leads toward its root, as these merges leave it. Other threads
+// can't make that false, since later merges keep a document above those that it was above.
+pub spec fn pointers_fit(joins: [Join]) -> Bool {
+  every toward_root(document) returned upper { is_at_or_above(joins, upper, document) }
+}
+
+spec fn is_at_or_above(joins: [Join], upper: Int, document: Int) -> Bool {
+  upper == document or is_above(joins, upper, document)
+}
+
+fn is_root(document: Id) -> Bool { toward_root(document) == document }
 
 pub fn Roots.are_current(self) -> Bool { is_root(@first) and is_root(@second) }
 
 // Returns none if the documents are in one group. That needs no recheck, since groups never split.
 pub fn separate_roots(first: Id, second: Id) -> Roots? {
-  // The climbs take turns, and stop where they meet. So members of one large group seldom have to
-  // read its root, whose lock every thread would want.
+  claim every joins: List<Join> {
+    if pointers_fit(joins) {
+      if result is some(roots) {
+        roots.first != roots.second
+          and are_joined(joins, roots.first, first)
+          and are_joined(joins, roots.second, second)
+      } else {
+        are_joined(joins, first, second)
+      }
+    }
+  }
+
+  claim if result is some(roots) {
+    toward_root(roots.first) returned roots.first
+      and toward_root(roots.second) returned roots.second
+  }
+
+  // A shortcut never leads to another group, or round in a circle.
+  claim before Nodes.set_shortcut(document, upper) {
+    every joins: List<Join> {
+      if pointers_fit(joins) { is_above(joins, upper, document) }
+    }
+  }
+
+  (one, other) = climb_in_turn(first, second)
+  one.leave_shortcut()
+  other.leave_shortcut()
+  if one.at == other.at { none } else { Roots { first: one.at, second: other.at } }
+}
+
+// The climbs take turns, and stop where they meet. So members of one large group seldom have to
+// read its root, whose lock every thread would want.
+fn climb_in_turn(first: Id, second: Id) -> (Climb, Climb) {
+  claim result.0.start == first and result.1.start == second
+  claim result.0.at == result.1.at or (result.0.has_seen_root() and result.1.has_seen_root())
+  claim every joins: List<Join> {
+    if pointers_fit(joins) { result.0.has_risen(joins) and result.1.has_risen(joins) }
+  }
+
   var one = Climb(first), other = Climb(second)
   while one.at != other.at and not (one.is_at_root and other.is_at_root) {
+    invariant if one.is_at_root { one.has_seen_root() }
+    invariant if other.is_at_root { other.has_seen_root() }
+    invariant every joins: List<Join> {
+      if pointers_fit(joins) { one.has_risen(joins) and other.has_risen(joins) }
+    }
+
     one.step()
     if one.at != other.at { other.step() }
   }
 
-  one.leave_shortcut()
-  other.leave_shortcut()
-  if one.at == other.at { none } else { Roots { first: one.at, second: other.at } }
+  (one, other)
+}
+
+spec fn Climb.has_seen_root(self) -> Bool {
+  any toward_root(document) returned upper { document == @at and upper == @at }
+}
+
+spec fn Climb.has_risen(self, joins: [Join]) -> Bool {
+  if @steps == 0 { @at == @start } else { @steps > 0 and is_above(joins, @at, @start) }
 }
 
 fn Climb.new(start: Id) -> Climb { Climb { start, at: start } }
 
 fn Climb.step(edit self) {
   if @is_at_root { return }
-  above = Nodes.toward_root(@at)
+  above = toward_root(@at)
   if above == @at {
     @is_at_root = true
   } else {
