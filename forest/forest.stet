@@ -8,21 +8,12 @@
 
 import ./node { Id, MergeRecord, Nodes }
 import ./prohibitions { Pair }
-import ./search { separate_roots }
+import ./search { Roots, separate_roots }
 
 // Returns false if the two were in one group already, and fails with a prohibition that forbids it.
 pub fn merge(first: Id, second: Id) -> Bool {
   while separate_roots(first, second) is some(roots) {
-    atomic Nodes[roots.first, roots.second] {
-      if not roots.are_current() { continue }
-      if Nodes.weight(roots.first) < Nodes.weight(roots.second) {
-        attach(roots.first, roots.second, first, second)
-      } else {
-        attach(roots.second, roots.first, second, first)
-      }
-
-      return true
-    }
+    if try_merge(roots, first, second) { return true }
   }
 
   false
@@ -31,12 +22,7 @@ pub fn merge(first: Id, second: Id) -> Bool {
 // Returns false, and changes nothing, if the two are in one group.
 pub fn keep_apart(first: Id, second: Id) -> Bool {
   while separate_roots(first, second) is some(roots) {
-    atomic Nodes[roots.first, roots.second] {
-      if not roots.are_current() { continue }
-      Nodes.add_prohibitions(roots.first, [Pair(first, second)])
-      Nodes.add_prohibitions(roots.second, [Pair(first, second)])
-      return true
-    }
+    if try_keep_apart(roots, first, second) { return true }
   }
 
   false
@@ -47,6 +33,30 @@ pub fn are_together(first: Id, second: Id) -> Bool {
     // A child never becomes a root again. So if each is still a root, then both were when the
     // search ended, and they needn't be locked together.
     if roots.are_current() { return false }
+  }
+
+  true
+}
+
+// The next two return false, and change nothing, if either root has been merged away.
+internal fn try_merge(roots: Roots, first: Id, second: Id) -> Bool {
+  atomic Nodes[roots.first, roots.second] {
+    if not roots.are_current() { return false }
+    if Nodes.weight(roots.first) < Nodes.weight(roots.second) {
+      attach(roots.first, roots.second, first, second)
+    } else {
+      attach(roots.second, roots.first, second, first)
+    }
+  }
+
+  true
+}
+
+internal fn try_keep_apart(roots: Roots, first: Id, second: Id) -> Bool {
+  atomic Nodes[roots.first, roots.second] {
+    if not roots.are_current() { return false }
+    Nodes.add_prohibitions(roots.first, [Pair(first, second)])
+    Nodes.add_prohibitions(roots.second, [Pair(first, second)])
   }
 
   true
