@@ -1,6 +1,7 @@
 // One document's place in the forest. Each node has its own lock, and a root's lock stands for its
 // whole group.
 
+import ./history { Join, adoption_of, are_joined, is_above, size_under }
 import ./prohibitions { Pair, Prohibitions }
 
 // A document's number. It's narrow so that more nodes fit in the processor's cache.
@@ -102,4 +103,31 @@ fn Node.root(self) -> edit Root {
 
 fn Node.child(self) -> edit Child {
   if edit @role is :child(child) { child } else { panic("a child never becomes a root again") }
+}
+
+// Whether this is the node that a document should have after these merges and prohibitions.
+pub spec fn Node.fits(self, document: Int, joins: [Join], declared: [Pair]) -> Bool {
+  match @role {
+    :root(root) => adoption_of(joins, document) is none
+      and root.size == size_under(joins, document)
+      and (every pair: Pair {
+        root.has(pair) == (declared.has(pair) and pair.touches(joins, document))
+      })
+      and every other: Id {
+        if root.known_clash(other) is some(pair) { pair.touches(joins, other) }
+      }
+    :child(child) =>
+      child.record.fits(document, joins) and is_above(joins, child.shortcut, document)
+  }
+}
+
+spec fn Root.has(self, pair: Pair) -> Bool { @prohibitions is some(all) and all.pairs.has(pair) }
+spec fn Root.known_clash(self, other: Id) -> Pair? { (try @prohibitions).known_clash(other) }
+
+pub spec fn MergeRecord.fits(self, child: Int, joins: [Join]) -> Bool {
+  adoption_of(joins, child) is some(adoption)
+    and @parent == adoption.parent
+    and @size == adoption.size
+    and @child_end == adoption.join.child_end
+    and @parent_end == adoption.join.parent_end
 }

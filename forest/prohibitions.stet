@@ -3,6 +3,7 @@
 // Each prohibition is filed with both of its documents' groups. So two groups have to stay apart
 // exactly when they share one, and a merge can tell without reading or locking any third group.
 
+import ./history { Join, are_joined }
 import ./node { Id }
 
 // Two documents that must stay apart. They're in order so that a pair has only one spelling.
@@ -19,6 +20,11 @@ pub type Prohibitions {
 
 pub fn Pair.new(first: Id, second: Id) -> Pair {
   Pair { lower: min(first, second), higher: max(first, second) }
+}
+
+// Whether one of the pair is in this document's group.
+pub spec fn Pair.touches(self, joins: [Join], document: Int) -> Bool {
+  are_joined(joins, @lower, document) or are_joined(joins, @higher, document)
 }
 
 pub fn Prohibitions.new() -> Prohibitions { Prohibitions { pairs: Set(), clashes: Map() } }

@@ -26,14 +26,17 @@ fn is_root(document: Id) -> Bool { toward_root(document) == document }
 
 pub fn Roots.are_current(self) -> Bool { is_root(@first) and is_root(@second) }
 
+// All that a thread can know of the roots that it found, once other threads have had a turn.
+pub spec fn Roots.stand_for(self, first: Id, second: Id, joins: [Join]) -> Bool {
+  @first != @second and are_joined(joins, @first, first) and are_joined(joins, @second, second)
+}
+
 // Returns none if the documents are in one group. That needs no recheck, since groups never split.
 pub fn separate_roots(first: Id, second: Id) -> Roots? {
   claim every joins: List<Join> {
     if pointers_fit(joins) {
       if result is some(roots) {
-        roots.first != roots.second
-          and are_joined(joins, roots.first, first)
-          and are_joined(joins, roots.second, second)
+        roots.stand_for(first, second, joins)
       } else {
         are_joined(joins, first, second)
       }

@@ -1,0 +1,64 @@
+// The rules that hold whenever a thread has let go of its locks.
+//
+// A thread reaches the nodes in steps: an `atomic` block, or a single operation. Each method here
+// runs one step's real code on real nodes. It may start from any state that the steps can leave,
+// and relies only on facts that no other step can undo. So threads can take turns in any order.
+
+import ./forest
+import ./history { Join, are_joined, root_of, is_above }
+import ./node { Id, Nodes }
+import ./plain { Plain }
+import ./prohibitions { Pair }
+import ./search { Roots }
+
+// The nodes, and the merges and prohibitions that have been accepted.
+pub type State {
+  plain: Plain,
+  joins: ProofOnly<List<Join>> = proof_only([]),
+  declared: ProofOnly<List<Pair>> = proof_only([]),
+}
+  // Two documents that were declared separate never share a group.
+  claim every pair in @declared { not are_joined(@joins, pair.lower, pair.higher) }
+  // No member or prohibition is ever lost or made up.
+  claim @plain.fits(@joins, @declared)
+
+spec fn State.has(self, document: Int) -> Bool { 0 <= document < @plain.nodes.size }
+
+spec fn State.are_roots(self, roots: Roots) -> Bool {
+  root_of(@joins, roots.first) == roots.first and root_of(@joins, roots.second) == roots.second
+}
+
+pub fn State.new(document_count: u32) -> State {
+  claim every document in 0..document_count { result.has(document) }
+  claim result.joins.is_empty() and result.declared.is_empty()
+
+  State { plain: Plain { nodes: node.singletons(document_count) } }
+}
+
+pub fn State.toward_root(self, document: Id) -> Id {
+  claim if root_of(@joins, document) == document {
+    result == document
+  } else {
+    is_above(@joins, result, document)
+  }
+
+  @plain.nodes[document].toward_root(document)
+}
+
+pub fn State.set_shortcut(edit self, document: Id, upper: Id) {
+  proved require is_above(@joins, upper, document)
+  claim @joins == old @joins and @declared == old @declared
+
+  with Nodes = edit @plain { Nodes.set_shortcut(document, upper) }
+}
+
+pub fn State.try_keep_apart(edit self, roots: Roots, first: Id, second: Id) -> Bool {
+  proved require @has(first) and @has(second) and roots.stand_for(first, second, @joins)
+  claim result == (old self).are_roots(roots)
+  claim @declared == if result { old @declared + [Pair(first, second)] } else { old @declared }
+  claim @joins == old @joins
+
+  is_accepted = with Nodes = edit @plain { forest.try_keep_apart(roots, first, second) }
+  if is_accepted { @declared = proof_only(@declared + [Pair(first, second)]) }
+  is_accepted
+}
