@@ -98,3 +98,27 @@ pub proof fn a_merge_undoes_nothing(joins: [Join], join: Join, document: Int, ot
     adoption_of(later, document) == adoption
   }
 }
+
+pub proof fn a_merge_moves_one_group(joins: [Join], join: Join) {
+  spec later = joins + [join]
+  spec child = root_of(joins, join.child_end)
+  spec parent = root_of(joins, join.parent_end)
+
+  claim every document: Int {
+    root_of(later, document)
+      == if root_of(joins, document) == child { parent } else { root_of(joins, document) }
+  }
+}
+
+pub spec fn are_in_range(joins: [Join], document_count: Int) -> Bool {
+  every join in joins {
+    0 <= join.child_end < document_count and 0 <= join.parent_end < document_count
+  }
+}
+
+pub proof fn groups_stay_in_range(joins: [Join], document_count: Int, document: Int) {
+  require are_in_range(joins, document_count)
+
+  about are_in_range(joins, document_count), root_of(joins, document)
+  claim (0 <= document < document_count) == (0 <= root_of(joins, document) < document_count)
+}

@@ -1,7 +1,7 @@
 // One document's place in the forest. Each node has its own lock, and a root's lock stands for its
 // whole group.
 
-import ./history { Join, adoption_of, are_joined, is_above, size_under }
+import ./history { Join, adoption_of, are_joined, is_above, is_history, root_of, size_under }
 import ./prohibitions { Pair, Prohibitions }
 
 // A document's number. It's narrow so that more nodes fit in the processor's cache.
@@ -66,10 +66,15 @@ internal fn Node.weight(self, _root: Int) -> Int {
 }
 
 internal fn Node.prohibitions(self, _root: Int) -> List<Pair> {
+  claim every pair: Pair { result.has(pair) == @has(pair) }
+
   @root().prohibitions?.pairs.keys() else []
 }
 
 internal fn Node.add_prohibitions(edit self, _root: Int, pairs: [Pair]) {
+  claim every pair: Pair { @has(pair) == ((old self).has(pair) or pairs.has(pair)) }
+  claim every other: Id { @clash_with(other) == (old self).clash_with(other) }
+
   edit root = @root()
   var prohibitions = root.prohibitions.take() else Box.of(Prohibitions())
   prohibitions.add_all(pairs)
@@ -81,6 +86,13 @@ internal fn Node.known_clash(self, _root: Int, other_root: Id) -> Pair? {
 }
 
 internal fn Node.find_clash(edit self, _root: Int, other_root: Id, other_pairs: [Pair]) -> Pair? {
+  claim every pair: Pair { @has(pair) == (old self).has(pair) }
+  claim if result is some(pair) {
+    @has(pair) and other_pairs.has(pair)
+  } else {
+    identical(self, old self) and every pair in other_pairs { not @has(pair) }
+  }
+
   edit prohibitions = try @root().prohibitions
   prohibitions.find_clash(other_root, other_pairs)
 }
@@ -110,19 +122,36 @@ pub spec fn Node.fits(self, document: Int, joins: [Join], declared: [Pair]) -> B
   match @role {
     :root(root) => adoption_of(joins, document) is none
       and root.size == size_under(joins, document)
-      and (every pair: Pair {
-        root.has(pair) == (declared.has(pair) and pair.touches(joins, document))
-      })
-      and every other: Id {
-        if root.known_clash(other) is some(pair) { pair.touches(joins, other) }
-      }
+      and @has_its_prohibitions(document, joins, declared)
+      and @has_true_clashes(joins)
     :child(child) =>
       child.record.fits(document, joins) and is_above(joins, child.shortcut, document)
   }
 }
 
-spec fn Root.has(self, pair: Pair) -> Bool { @prohibitions is some(all) and all.pairs.has(pair) }
-spec fn Root.known_clash(self, other: Id) -> Pair? { (try @prohibitions).known_clash(other) }
+pub spec fn Node.has_its_prohibitions(self, root: Int, joins: [Join], declared: [Pair]) -> Bool {
+  every pair: Pair {
+    @has(pair) == (declared.has(pair) and pair.touches(joins, root))
+  }
+}
+
+pub spec fn Node.has_true_clashes(self, joins: [Join]) -> Bool {
+  every other: Id {
+    if @clash_with(other) is some(pair) { pair.touches(joins, other) }
+  }
+}
+
+pub spec fn Node.has(self, pair: Pair) -> Bool {
+  @role is :root(root) and root.prohibitions is some(all) and all.pairs.has(pair)
+}
+
+pub spec fn Node.clash_with(self, other: Id) -> Pair? {
+  if @role is :root(root) and root.prohibitions is some(all) {
+    all.known_clash(other)
+  } else {
+    none
+  }
+}
 
 pub spec fn MergeRecord.fits(self, child: Int, joins: [Join]) -> Bool {
   adoption_of(joins, child) is some(adoption)
@@ -130,4 +159,58 @@ pub spec fn MergeRecord.fits(self, child: Int, joins: [Join]) -> Bool {
     and @size == adoption.size
     and @child_end == adoption.join.child_end
     and @parent_end == adoption.join.parent_end
+}
+
+// A merge needn't touch any node but its two roots.
+pub proof fn other_nodes_still_fit(
+  node: Node,
+  document: Int,
+  joins: [Join],
+  join: Join,
+  declared: [Pair],
+) {
+  require is_history(joins + [join]) and node.fits(document, joins, declared)
+  require document != root_of(joins, join.child_end) and document != root_of(joins, join.parent_end)
+  claim node.fits(document, joins + [join], declared)
+
+  history.a_merge_moves_one_group(joins, join)
+  if node.role is :child(child) {
+    history.a_merge_undoes_nothing(joins, join, document, child.shortcut)
+  }
+}
+
+// Two roots share a prohibition just when it lies between their groups.
+pub proof fn shared_prohibitions_lie_between(
+  nodes: [Node],
+  first: Int,
+  second: Int,
+  joins: [Join],
+  declared: [Pair],
+) {
+  require 0 <= first < nodes.size and nodes[first].has_its_prohibitions(first, joins, declared)
+  require 0 <= second < nodes.size and nodes[second].has_its_prohibitions(second, joins, declared)
+  require not are_joined(joins, first, second)
+  claim every pair in declared {
+    pair.lies_between(first, second, joins) == (nodes[first].has(pair) and nodes[second].has(pair))
+  }
+}
+
+pub proof fn merged_prohibitions_fit(
+  merged: Node,
+  parent: Node,
+  child: Node,
+  joins: [Join],
+  join: Join,
+  declared: [Pair],
+) {
+  spec root = root_of(joins, join.parent_end)
+
+  require parent.has_its_prohibitions(root, joins, declared) and merged.has_true_clashes(joins)
+  require child.has_its_prohibitions(root_of(joins, join.child_end), joins, declared)
+  require every pair: Pair { merged.has(pair) == (parent.has(pair) or child.has(pair)) }
+
+  claim merged.has_its_prohibitions(root, joins + [join], declared)
+  claim merged.has_true_clashes(joins + [join])
+
+  history.a_merge_moves_one_group(joins, join)
 }

@@ -1,6 +1,6 @@
 // The real nodes in a plain list, with no locks. Proofs can follow what calls do to these.
 
-import ./history { Join, is_history }
+import ./history { Join, are_in_range, is_history }
 import ./node { Id, Members, MergeRecord, Node, Nodes }
 import ./prohibitions { Pair }
 
@@ -31,8 +31,6 @@ pub Plain is Nodes {
 pub spec fn Plain.fits(self, joins: [Join], declared: [Pair]) -> Bool {
   @nodes.size <= Id.max_value()
     and is_history(joins)
-    and (every join in joins {
-      0 <= join.child_end < @nodes.size and 0 <= join.parent_end < @nodes.size
-    })
+    and are_in_range(joins, @nodes.size)
     and every at, node in @nodes { node.fits(at, joins, declared) }
 }

@@ -27,6 +27,12 @@ pub spec fn Pair.touches(self, joins: [Join], document: Int) -> Bool {
   are_joined(joins, @lower, document) or are_joined(joins, @higher, document)
 }
 
+// Whether one of the pair is in the first document's group, and the other in the second's.
+pub spec fn Pair.lies_between(self, first: Int, second: Int, joins: [Join]) -> Bool {
+  (are_joined(joins, @lower, first) and are_joined(joins, @higher, second))
+    or (are_joined(joins, @lower, second) and are_joined(joins, @higher, first))
+}
+
 pub fn Prohibitions.new() -> Prohibitions { Prohibitions { pairs: Set(), clashes: Map() } }
 
 pub fn Prohibitions.add_all(edit self, added: [Pair]) {

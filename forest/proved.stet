@@ -62,3 +62,64 @@ pub fn State.try_keep_apart(edit self, roots: Roots, first: Id, second: Id) -> B
   if is_accepted { @declared = proof_only(@declared + [Pair(first, second)]) }
   is_accepted
 }
+
+pub fn State.try_merge(edit self, roots: Roots, first: Id, second: Id) -> Bool fails Pair {
+  spec is_forbidden = any pair in old @declared { pair.lies_between(first, second, old @joins) }
+
+  proved require @has(first) and @has(second) and roots.stand_for(first, second, @joins)
+
+  // A merge is refused just when a prohibition lies between its groups, and it names one.
+  claim if fails Pair(named) {
+    @declared.has(named) and named.lies_between(first, second, @joins)
+  }
+
+  claim fails == ((old self).are_roots(roots) and is_forbidden)
+  claim if succeeds { result == (old self).are_roots(roots) }
+
+  // An accepted merge adds its own link, and any other changes no group or prohibition.
+  claim if succeeds and result {
+    @joins == old @joins + [Join { child_end: first, parent_end: second }]
+      or @joins == old @joins + [Join { child_end: second, parent_end: first }]
+  } else {
+    @joins == old @joins
+  }
+
+  claim @declared == old @declared
+
+  spec was = @plain.nodes
+  proof if @are_roots(roots) {
+    node.shared_prohibitions_lie_between(was, roots.first, roots.second, @joins, @declared)
+  }
+
+  has_joined = with Nodes = edit @plain { forest.try_merge(roots, first, second) }
+  if not has_joined { return false }
+  is_first_a_root = @plain.nodes[roots.first].merge_record(roots.first) is none
+  (child_end, parent_end) = if is_first_a_root { (second, first) } else { (first, second) }
+  spec join = Join { child_end, parent_end }
+  spec later = @joins + [join]
+  proof {
+    prove history.is_history(later)
+    history.a_merge_moves_one_group(@joins, join)
+    child = root_of(@joins, child_end)
+    parent = root_of(@joins, parent_end)
+    prove @plain.nodes[child].fits(child, later, @declared)
+    prove @plain.nodes[parent].has_true_clashes(@joins)
+    node.merged_prohibitions_fit(
+      @plain.nodes[parent],
+      was[parent],
+      was[child],
+      @joins,
+      join,
+      @declared,
+    )
+    prove @plain.nodes[parent].fits(parent, later, @declared)
+    prove every at, other in @plain.nodes {
+      if at != child and at != parent { other.fits(at, later, @declared) }
+    } by {
+      node.other_nodes_still_fit(other, at, @joins, join, @declared)
+    }
+  }
+
+  @joins = proof_only(later)
+  true
+}
