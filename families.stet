@@ -66,6 +66,19 @@ pub fn new(document_count: Int) -> Collection fails InvalidCount {
 // join a pair that must stay apart, it fails with one such pair, and changes nothing.
 pub fn merge(first: Int, second: Int) -> Merged fails Prohibition | UnknownDocument
     uses Families, Nodes {
+  claim (fails UnknownDocument) == not (is_known(first) and is_known(second))
+  claim before forest.merge(one, other) {
+    one == first and other == second and is_known(one) and is_known(other)
+  }
+
+  claim if succeeds {
+    last forest.merge returned has_joined and has_joined == (result is :joined)
+  }
+
+  claim if fails Prohibition(named) {
+    any forest.merge failed pair { pair.lower == named.first and pair.higher == named.second }
+  }
+
   has_joined = forest.merge(id_of(first), id_of(second)) catch Pair(pair) {
     fail Prohibition { first: pair.lower, second: pair.higher }
   }
@@ -76,6 +89,14 @@ pub fn merge(first: Int, second: Int) -> Merged fails Prohibition | UnknownDocum
 // Declares that two documents must never share a group.
 pub fn keep_apart(first: Int, second: Int) fails AlreadyTogether | UnknownDocument
     uses Families, Nodes {
+  claim (fails UnknownDocument) == not (is_known(first) and is_known(second))
+  claim before forest.keep_apart(one, other) {
+    one == first and other == second and is_known(one) and is_known(other)
+  }
+
+  claim succeeds == (forest.keep_apart returned true)
+  claim (fails AlreadyTogether) == (forest.keep_apart returned false)
+
   if not forest.keep_apart(id_of(first), id_of(second)) { fail AlreadyTogether { first, second } }
 }
 
@@ -99,6 +120,8 @@ pub fn groups() -> List<List<Int>> uses Families, Nodes {
 pub fn chain(from: Int, to: Int) -> List<Link>? fails UnknownDocument uses Families, Nodes {
   chains.chain(id_of(from), id_of(to))
 }
+
+spec fn is_known(document: Int) -> Bool { 0 <= document < Families.document_count() }
 
 // A port's keys wrap around, so a number that wasn't checked here would reach another document.
 fn id_of(document: Int) -> Id {

@@ -6,12 +6,28 @@
 // blocks can't share a helper that takes a closure: a block that reaches the nodes through one
 // takes every lock, whatever keys it names.
 
+import ./history { Join, are_joined }
 import ./node { Id, MergeRecord, Nodes }
 import ./prohibitions { Pair }
-import ./search { Roots, separate_roots }
+import ./search { Roots, pointers_fit, separate_roots }
 
 // Returns false if the two were in one group already, and fails with a prohibition that forbids it.
 pub fn merge(first: Id, second: Id) -> Bool {
+  // It tries until one try is accepted or refused, and that try's answer is its own.
+  claim before try_merge(roots, one, other) {
+    one == first
+      and other == second
+      and were_found(roots, first, second)
+      and not (try_merge returned true or try_merge failed _)
+  }
+
+  claim if fails Pair(named) { try_merge failed named } else { try_merge never failed }
+  claim if succeeds {
+    result == (try_merge returned true) and (result or were_seen_together(first, second))
+  }
+
+  claim never uses Nodes except [separate_roots, try_merge]
+
   while separate_roots(first, second) is some(roots) {
     if try_merge(roots, first, second) { return true }
   }
@@ -21,6 +37,14 @@ pub fn merge(first: Id, second: Id) -> Bool {
 
 // Returns false, and changes nothing, if the two are in one group.
 pub fn keep_apart(first: Id, second: Id) -> Bool {
+  claim before try_keep_apart(roots, one, other) {
+    one == first and other == second and were_found(roots, first, second)
+  }
+
+  claim result == (try_keep_apart returned true) and (result or were_seen_together(first, second))
+
+  claim never uses Nodes except [separate_roots, try_keep_apart]
+
   while separate_roots(first, second) is some(roots) {
     if try_keep_apart(roots, first, second) { return true }
   }
@@ -29,6 +53,14 @@ pub fn keep_apart(first: Id, second: Id) -> Bool {
 }
 
 pub fn are_together(first: Id, second: Id) -> Bool {
+  claim if result {
+    were_seen_together(first, second)
+  } else {
+    last Roots.are_current(roots) returned true and were_found(roots, first, second)
+  }
+
+  claim never uses Nodes except [separate_roots, Roots.are_current]
+
   while separate_roots(first, second) is some(roots) {
     // A child never becomes a root again. So if each is still a root, then both were when the
     // search ended, and they needn't be locked together.
@@ -36,6 +68,18 @@ pub fn are_together(first: Id, second: Id) -> Bool {
   }
 
   true
+}
+
+spec fn were_found(roots: Roots, first: Id, second: Id) -> Bool {
+  every joins: List<Join> {
+    if pointers_fit(joins) { roots.stand_for(first, second, joins) }
+  }
+}
+
+spec fn were_seen_together(first: Id, second: Id) -> Bool {
+  every joins: List<Join> {
+    if pointers_fit(joins) { are_joined(joins, first, second) }
+  }
 }
 
 // The next two return false, and change nothing, if either root has been merged away.

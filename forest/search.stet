@@ -22,9 +22,15 @@ spec fn is_at_or_above(joins: [Join], upper: Int, document: Int) -> Bool {
   upper == document or is_above(joins, upper, document)
 }
 
+spec fn was_a_root(document: Id) -> Bool { toward_root(document) returned document }
+
 fn is_root(document: Id) -> Bool { toward_root(document) == document }
 
-pub fn Roots.are_current(self) -> Bool { is_root(@first) and is_root(@second) }
+pub fn Roots.are_current(self) -> Bool {
+  claim if result { was_a_root(@first) and was_a_root(@second) }
+
+  is_root(@first) and is_root(@second)
+}
 
 // All that a thread can know of the roots that it found, once other threads have had a turn.
 pub spec fn Roots.stand_for(self, first: Id, second: Id, joins: [Join]) -> Bool {
@@ -43,10 +49,7 @@ pub fn separate_roots(first: Id, second: Id) -> Roots? {
     }
   }
 
-  claim if result is some(roots) {
-    toward_root(roots.first) returned roots.first
-      and toward_root(roots.second) returned roots.second
-  }
+  claim if result is some(roots) { was_a_root(roots.first) and was_a_root(roots.second) }
 
   // A shortcut never leads to another group, or round in a circle.
   claim before Nodes.set_shortcut(document, upper) {
@@ -54,6 +57,8 @@ pub fn separate_roots(first: Id, second: Id) -> Roots? {
       if pointers_fit(joins) { is_above(joins, upper, document) }
     }
   }
+
+  claim never uses Nodes except [toward_root, Nodes.set_shortcut]
 
   (one, other) = climb_in_turn(first, second)
   one.leave_shortcut()
@@ -65,15 +70,15 @@ pub fn separate_roots(first: Id, second: Id) -> Roots? {
 // read its root, whose lock every thread would want.
 fn climb_in_turn(first: Id, second: Id) -> (Climb, Climb) {
   claim result.0.start == first and result.1.start == second
-  claim result.0.at == result.1.at or (result.0.has_seen_root() and result.1.has_seen_root())
+  claim result.0.at == result.1.at or (was_a_root(result.0.at) and was_a_root(result.1.at))
   claim every joins: List<Join> {
     if pointers_fit(joins) { result.0.has_risen(joins) and result.1.has_risen(joins) }
   }
 
   var one = Climb(first), other = Climb(second)
   while one.at != other.at and not (one.is_at_root and other.is_at_root) {
-    invariant if one.is_at_root { one.has_seen_root() }
-    invariant if other.is_at_root { other.has_seen_root() }
+    invariant if one.is_at_root { was_a_root(one.at) }
+    invariant if other.is_at_root { was_a_root(other.at) }
     invariant every joins: List<Join> {
       if pointers_fit(joins) { one.has_risen(joins) and other.has_risen(joins) }
     }
@@ -83,10 +88,6 @@ fn climb_in_turn(first: Id, second: Id) -> (Climb, Climb) {
   }
 
   (one, other)
-}
-
-spec fn Climb.has_seen_root(self) -> Bool {
-  any toward_root(document) returned upper { document == @at and upper == @at }
 }
 
 spec fn Climb.has_risen(self, joins: [Join]) -> Bool {
