@@ -1,15 +1,29 @@
 // Lists groups as they were at one moment, while other threads go on merging.
 
-import ./history { Join, are_joined, root_of }
+import ./history { Join, are_joined, group_size, is_history, root_of }
 import ./node { Id, Nodes }
+import ./rings
 
 // Returns the members of a document's group, in ascending order, holding one lock at a time.
 //
 // A merge only changes a ring at its root, and the walk passes just one node that's a root as it's
 // read. So it finds exactly the ring of that moment, whatever is merged before or after.
 pub fn group_of(document: Id) -> List<Int> {
+  claim every joins: List<Join> {
+    if ring_fits(joins) {
+      (every other: Int { result.has(other) == are_joined(joins, other, document) })
+        and every at in 1..result.size { result[at - 1] < result[at] }
+    }
+  }
+
+  claim never uses Nodes except [Nodes.next_member]
+
   var found: List<Int> = [document], at = Nodes.next_member(document)
   while at != document {
+    invariant every joins: List<Join> {
+      if ring_fits(joins) { has_walked(joins, found, document, at) }
+    }
+
     found.push(at)
     at = Nodes.next_member(at)
   }
@@ -18,9 +32,39 @@ pub fn group_of(document: Id) -> List<Int> {
   found
 }
 
+// Each next member that has been read is the one that these merges leave.
+spec fn ring_fits(joins: [Join]) -> Bool {
+  is_history(joins) and every Nodes.next_member(at) returned next { rings.is_next(joins, next, at) }
+}
+
+spec fn has_walked(joins: [Join], found: [Int], start: Int, at: Int) -> Bool {
+  are_joined(joins, at, start)
+    and found.size
+      == (if at == start { group_size(joins, start) } else { rings.distance(joins, start, at) })
+    and (every steps, member in found {
+      are_joined(joins, member, start) and rings.distance(joins, start, member) == steps
+    })
+    and every other: Int {
+      if are_joined(joins, other, start) and rings.distance(joins, start, other) < found.size {
+        found.has(other)
+      }
+    }
+}
+
 // Returns every group. Other threads wait while the pointers are copied, but not for the rest.
 pub fn groups(document_count: Size) -> List<List<Int>> {
-  group_by_root(atomic Nodes { List.filled_by(document_count, at => Nodes.toward_root(at)) })
+  claim lists_each_once(result, document_count) and is_in_order(result)
+  claim last copy_pointers returned pointers and every joins: List<Join> {
+    if point_toward_roots(pointers, joins) { lists_by_group(result, joins) }
+  }
+
+  claim never uses Nodes except [Nodes.toward_root]
+
+  group_by_root(copy_pointers(document_count))
+}
+
+internal fn copy_pointers(document_count: Size) -> List<Id> {
+  atomic Nodes { List.filled_by(document_count, at => Nodes.toward_root(at)) }
 }
 
 // Each document points at a member of its group, and only a root points at itself.

@@ -3,6 +3,7 @@
 
 import ./history { Join, adoption_of, are_joined, is_above, is_history, root_of, size_under }
 import ./prohibitions { Pair, Prohibitions }
+import ./rings
 
 // A document's number. It's narrow so that more nodes fit in the processor's cache.
 pub type Id = u32
@@ -119,7 +120,7 @@ fn Node.child(self) -> edit Child {
 
 // Whether this is the node that a document should have after these merges and prohibitions.
 pub spec fn Node.fits(self, document: Int, joins: [Join], declared: [Pair]) -> Bool {
-  match @role {
+  rings.is_next(joins, @next_member, document) and match @role {
     :root(root) => adoption_of(joins, document) is none
       and root.size == size_under(joins, document)
       and @has_its_prohibitions(document, joins, declared)

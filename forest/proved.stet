@@ -6,9 +6,11 @@
 
 import ./forest
 import ./history { Join, are_joined, root_of, is_above }
+import ./listing
 import ./node { Id, Nodes }
 import ./plain { Plain }
 import ./prohibitions { Pair }
+import ./rings
 import ./search { Roots }
 
 // The nodes, and the merges and prohibitions that have been accepted.
@@ -43,6 +45,20 @@ pub fn State.toward_root(self, document: Id) -> Id {
   }
 
   @plain.nodes[document].toward_root(document)
+}
+
+pub fn State.next_member(self, document: Id) -> Id {
+  claim rings.is_next(@joins, result, document)
+
+  @plain.nodes[document].next_member(document)
+}
+
+pub fn State.copy_pointers(edit self) -> List<Id> {
+  claim result.size == @plain.nodes.size and listing.point_toward_roots(result, @joins)
+  claim identical(self, old self)
+
+  count = @plain.nodes.size
+  with Nodes = edit @plain { listing.copy_pointers(count) }
 }
 
 pub fn State.set_shortcut(edit self, document: Id, upper: Id) {
