@@ -5,17 +5,52 @@
 // that made it, and a record never changes, so a chain is worked out without holding up any merge.
 
 import ./forest
-import ./node { Id, Nodes }
+import ./history { Join, adoption_of, are_joined, group_size, is_history, rank }
+import ./meetings { is_below_meeting, met_at, splits }
+import ./node { Id, MergeRecord, Nodes, is_record_of }
+import ./search { pointers_fit }
 
 // Two documents that a caller merged, in the direction that the chain crosses them.
 pub data Link { from: Int, to: Int }
 
 pub fn chain(from: Id, to: Id) -> List<Link>? {
+  claim (result is none) == (forest.are_together(from, to) returned false)
+  claim every joins: List<Join> {
+    if reads_fit(joins) and result is some(links) { leads(links, from, to, joins) }
+  }
+
+  // It ends. Each pass finds a link or crosses one, and it finds fewer than the group has members.
+  claim before joining_link(near, far) {
+    every joins: List<Join> {
+      if reads_fit(joins) {
+        near != far
+          and are_joined(joins, near, far)
+          and joining_link.calls.size + 1 < group_size(joins, from)
+      }
+    }
+  }
+
+  claim never uses Nodes except [forest.are_together, Nodes.merge_record]
+
   if not forest.are_together(from, to) { return none }
 
   // `ahead` has links that are known to be further along the chain, with the nearest last.
   var crossed = List<Link>(), ahead = List<Link>(), at = Int(from)
   loop {
+    invariant joining_link.calls.size == crossed.size + ahead.size
+    invariant every joins: List<Join> {
+      if reads_fit(joins) {
+        leads(crossed, from, at, joins)
+          and are_joined(joins, at, to)
+          and (every link in ahead {
+            link.was_accepted(joins)
+              and are_joined(joins, link.from, to)
+              and are_joined(joins, link.to, to)
+          })
+          and crossed.size + documents_left(ahead, at, to, joins) <= group_size(joins, from)
+      }
+    }
+
     goal = ahead.last()?.from else Int(to)
     if at == goal {
       link = ahead.pop() else return crossed
@@ -30,18 +65,80 @@ pub fn chain(from: Id, to: Id) -> List<Link>? {
 // Returns the link whose merge first put two different members of a group together. That's the
 // last merge on the forest's path between them, so it climbs from both ends, smaller merges first.
 fn joining_link(from: Int, to: Int) -> Link {
+  claim every joins: List<Join> {
+    if can_climb(from, to, joins) {
+      result.was_accepted(joins) and splits(joins, from, result.from, result.to, to)
+    }
+  }
+
+  // It ends, as each pass reads a record, and it never reaches its panic.
+  claim before Nodes.merge_record(_) {
+    every joins: List<Join> {
+      if can_climb(from, to, joins) { Nodes.merge_record.calls.size <= 2 * group_size(joins, from) }
+    }
+  }
+
+  claim before found_two_roots() {
+    every joins: List<Join> { not can_climb(from, to, joins) }
+  }
+
   var near = from, near_merge = Nodes.merge_record(from)
   var far = to, far_merge = Nodes.merge_record(to)
   loop {
+    invariant every joins: List<Join> {
+      if can_climb(from, to, joins) {
+        is_record_of(near_merge, near, joins)
+          and is_record_of(far_merge, far, joins)
+          and is_below_meeting(joins, from, near, to)
+          and is_below_meeting(joins, to, far, from)
+          and Nodes.merge_record.calls.size + 2 <= rank(joins, near) + rank(joins, far)
+      }
+    }
+
     if near_merge is some(merge) and not (far_merge is some(other) and other.size < merge.size) {
       near = merge.parent
       if near == far { return Link { from: merge.child_end, to: merge.parent_end } }
       near_merge = Nodes.merge_record(near)
     } else {
-      merge = far_merge else panic("a group has only one root")
+      merge = far_merge else found_two_roots()
       far = merge.parent
       if near == far { return Link { from: merge.parent_end, to: merge.child_end } }
       far_merge = Nodes.merge_record(far)
     }
   }
+}
+
+fn found_two_roots() -> never { panic("a group has only one root") }
+
+// Whether the links lead from one document to the other, and each is a merge that was accepted.
+spec fn leads(links: [Link], from: Int, to: Int, joins: [Join]) -> Bool {
+  last = links.last() else return from == to
+  last.to == to
+    and last.was_accepted(joins)
+    and leads(links[..links.size - 1], from, last.from, joins)
+}
+
+spec fn Link.was_accepted(self, joins: [Join]) -> Bool {
+  joins.has(Join { child_end: @from, parent_end: @to })
+    or joins.has(Join { child_end: @to, parent_end: @from })
+}
+
+// At most how many documents are on the rest of the chain, counting the one that it's at.
+spec fn documents_left(ahead: [Link], at: Int, to: Int, joins: [Join]) -> Int {
+  claim result > ahead.size
+
+  next = ahead.last() else return met_at(joins, at, to)
+  met_at(joins, at, next.from) + documents_left(ahead[..ahead.size - 1], next.to, to, joins)
+}
+
+// Each record was read once these merges had been made. Other threads may have made more since.
+spec fn records_fit(joins: [Join]) -> Bool {
+  is_history(joins)
+    and every Nodes.merge_record(at) returned record { is_record_of(record, at, joins) }
+}
+
+spec fn reads_fit(joins: [Join]) -> Bool { pointers_fit(joins) and records_fit(joins) }
+
+spec fn can_climb(from: Int, to: Int, joins: [Join]) -> Bool {
+  records_fit(joins) and from != to and are_joined(joins, from, to)
 }

@@ -162,6 +162,25 @@ pub spec fn MergeRecord.fits(self, child: Int, joins: [Join]) -> Bool {
     and @parent_end == adoption.join.parent_end
 }
 
+// Whether a document could have this record after these merges, or after any that follow them.
+pub spec fn is_record_of(record: MergeRecord?, document: Int, joins: [Join]) -> Bool {
+  if adoption_of(joins, document) is not none {
+    return record is some(found) and found.fits(document, joins)
+  }
+
+  if record is some(later) { later.size > size_under(joins, document) } else { true }
+}
+
+pub proof fn a_later_record_will_do(
+  record: MergeRecord?,
+  document: Int,
+  joins: [Join],
+  join: Join,
+) {
+  require is_history(joins + [join]) and is_record_of(record, document, joins + [join])
+  claim is_record_of(record, document, joins)
+}
+
 // A merge needn't touch any node but its two roots.
 pub proof fn other_nodes_still_fit(
   node: Node,

@@ -53,6 +53,12 @@ pub fn State.next_member(self, document: Id) -> Id {
   @plain.nodes[document].next_member(document)
 }
 
+pub fn State.merge_record(self, document: Id) -> node.MergeRecord? {
+  claim node.is_record_of(result, document, @joins)
+
+  @plain.nodes[document].merge_record(document)
+}
+
 pub fn State.copy_pointers(edit self) -> List<Id> {
   claim result.size == @plain.nodes.size and listing.point_toward_roots(result, @joins)
   claim identical(self, old self)
