@@ -1,6 +1,8 @@
 // One document's place in the forest. Each node has its own lock, and a root's lock stands for its
 // whole group.
 
+part node_fit, node_merge
+
 import ./history { Join, adoption_of, are_joined, is_above, is_history, root_of, size_under }
 import ./prohibitions { Pair, Prohibitions }
 import ./rings
@@ -116,121 +118,4 @@ fn Node.root(self) -> edit Root {
 
 fn Node.child(self) -> edit Child {
   if edit @role is :child(child) { child } else { panic("a child never becomes a root again") }
-}
-
-// Whether this is the node that a document should have after these merges and prohibitions.
-pub spec fn Node.fits(self, document: Int, joins: [Join], declared: [Pair]) -> Bool {
-  rings.is_next(joins, @next_member, document) and match @role {
-    :root(root) => adoption_of(joins, document) is none
-      and root.size == size_under(joins, document)
-      and @has_its_prohibitions(document, joins, declared)
-      and @has_true_clashes(joins)
-    :child(child) =>
-      child.record.fits(document, joins) and is_above(joins, child.shortcut, document)
-  }
-}
-
-pub spec fn Node.has_its_prohibitions(self, root: Int, joins: [Join], declared: [Pair]) -> Bool {
-  every pair: Pair {
-    @has(pair) == (declared.has(pair) and pair.touches(joins, root))
-  }
-}
-
-pub spec fn Node.has_true_clashes(self, joins: [Join]) -> Bool {
-  every other: Id {
-    if @clash_with(other) is some(pair) { pair.touches(joins, other) }
-  }
-}
-
-pub spec fn Node.has(self, pair: Pair) -> Bool {
-  @role is :root(root) and root.prohibitions is some(all) and all.pairs.has(pair)
-}
-
-pub spec fn Node.clash_with(self, other: Id) -> Pair? {
-  if @role is :root(root) and root.prohibitions is some(all) {
-    all.known_clash(other)
-  } else {
-    none
-  }
-}
-
-pub spec fn MergeRecord.fits(self, child: Int, joins: [Join]) -> Bool {
-  adoption_of(joins, child) is some(adoption)
-    and @parent == adoption.parent
-    and @size == adoption.size
-    and @child_end == adoption.join.child_end
-    and @parent_end == adoption.join.parent_end
-}
-
-// Whether a document could have this record after these merges, or after any that follow them.
-pub spec fn is_record_of(record: MergeRecord?, document: Int, joins: [Join]) -> Bool {
-  if adoption_of(joins, document) is not none {
-    return record is some(found) and found.fits(document, joins)
-  }
-
-  if record is some(later) { later.size > size_under(joins, document) } else { true }
-}
-
-pub proof fn a_later_record_will_do(
-  record: MergeRecord?,
-  document: Int,
-  joins: [Join],
-  join: Join,
-) {
-  require is_history(joins + [join]) and is_record_of(record, document, joins + [join])
-  claim is_record_of(record, document, joins)
-}
-
-// A merge needn't touch any node but its two roots.
-pub proof fn other_nodes_still_fit(
-  node: Node,
-  document: Int,
-  joins: [Join],
-  join: Join,
-  declared: [Pair],
-) {
-  require is_history(joins + [join]) and node.fits(document, joins, declared)
-  require document != root_of(joins, join.child_end) and document != root_of(joins, join.parent_end)
-  claim node.fits(document, joins + [join], declared)
-
-  history.a_merge_moves_one_group(joins, join)
-  if node.role is :child(child) {
-    history.a_merge_undoes_nothing(joins, join, document, child.shortcut)
-  }
-}
-
-// Two roots share a prohibition just when it lies between their groups.
-pub proof fn shared_prohibitions_lie_between(
-  nodes: [Node],
-  first: Int,
-  second: Int,
-  joins: [Join],
-  declared: [Pair],
-) {
-  require 0 <= first < nodes.size and nodes[first].has_its_prohibitions(first, joins, declared)
-  require 0 <= second < nodes.size and nodes[second].has_its_prohibitions(second, joins, declared)
-  require not are_joined(joins, first, second)
-  claim every pair in declared {
-    pair.lies_between(first, second, joins) == (nodes[first].has(pair) and nodes[second].has(pair))
-  }
-}
-
-pub proof fn merged_prohibitions_fit(
-  merged: Node,
-  parent: Node,
-  child: Node,
-  joins: [Join],
-  join: Join,
-  declared: [Pair],
-) {
-  spec root = root_of(joins, join.parent_end)
-
-  require parent.has_its_prohibitions(root, joins, declared) and merged.has_true_clashes(joins)
-  require child.has_its_prohibitions(root_of(joins, join.child_end), joins, declared)
-  require every pair: Pair { merged.has(pair) == (parent.has(pair) or child.has(pair)) }
-
-  claim merged.has_its_prohibitions(root, joins + [join], declared)
-  claim merged.has_true_clashes(joins + [join])
-
-  history.a_merge_moves_one_group(joins, join)
 }

@@ -1,8 +1,10 @@
 // The real nodes in a plain list, with no locks. Proofs can follow what calls do to these.
 
+import ./forest
 import ./history { Join, are_in_range, is_history }
-import ./node { Id, Members, MergeRecord, Node, Nodes }
+import ./node { Id, Members, MergeRecord, Node, Nodes, is_merge, is_refusal }
 import ./prohibitions { Pair }
+import ./search { Roots }
 
 pub data Plain { nodes: List<Node> }
 
@@ -33,4 +35,33 @@ pub spec fn Plain.fits(self, joins: [Join], declared: [Pair]) -> Bool {
     and is_history(joins)
     and are_in_range(joins, @nodes.size)
     and every at, node in @nodes { node.fits(at, joins, declared) }
+}
+
+// Returns the merge that it made, or none if either root had been merged away.
+pub fn Plain.try_merge(edit self, roots: Roots, first: Id, second: Id) -> ProofOnly<Join>?
+    fails Pair {
+  spec was = old @nodes
+
+  require roots.first != roots.second and roots.first < @nodes.size and roots.second < @nodes.size
+  claim (succeeds and result is none)
+    == not (was[roots.first].toward_root(roots.first) == roots.first
+      and was[roots.second].toward_root(roots.second) == roots.second)
+  claim if succeeds and result is none { identical(@nodes, was) }
+  claim if succeeds and result is some(join) {
+    (join == Join { child_end: first, parent_end: second }
+        and is_merge(was, @nodes, roots.first, roots.second, join))
+      or (join == Join { child_end: second, parent_end: first }
+        and is_merge(was, @nodes, roots.second, roots.first, join))
+  }
+
+  claim if fails Pair(named) {
+    is_refusal(was, @nodes, roots.first, roots.second, named)
+      or is_refusal(was, @nodes, roots.second, roots.first, named)
+  }
+
+  has_joined = with Nodes = edit self { forest.try_merge(roots, first, second) }
+  if not has_joined { return none }
+  is_first_a_root = @nodes[roots.first].merge_record(roots.first) is none
+  (child_end, parent_end) = if is_first_a_root { (second, first) } else { (first, second) }
+  some(proof_only(Join { child_end, parent_end }))
 }

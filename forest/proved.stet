@@ -113,35 +113,20 @@ pub fn State.try_merge(edit self, roots: Roots, first: Id, second: Id) -> Bool f
     node.shared_prohibitions_lie_between(was, roots.first, roots.second, @joins, @declared)
   }
 
-  has_joined = with Nodes = edit @plain { forest.try_merge(roots, first, second) }
-  if not has_joined { return false }
-  is_first_a_root = @plain.nodes[roots.first].merge_record(roots.first) is none
-  (child_end, parent_end) = if is_first_a_root { (second, first) } else { (first, second) }
-  spec join = Join { child_end, parent_end }
-  spec later = @joins + [join]
-  proof {
-    prove history.is_history(later)
-    history.a_merge_moves_one_group(@joins, join)
-    child = root_of(@joins, child_end)
-    parent = root_of(@joins, parent_end)
-    prove @plain.nodes[child].fits(child, later, @declared)
-    prove @plain.nodes[parent].has_true_clashes(@joins)
-    node.merged_prohibitions_fit(
-      @plain.nodes[parent],
-      was[parent],
-      was[child],
-      @joins,
-      join,
-      @declared,
+  made = @plain.try_merge(roots, first, second) catch Pair(named) {
+    proof node.refused_nodes_fit(
+      was, @plain.nodes, roots.first, roots.second, named, @joins, @declared,
     )
-    prove @plain.nodes[parent].fits(parent, later, @declared)
-    prove every at, other in @plain.nodes {
-      if at != child and at != parent { other.fits(at, later, @declared) }
-    } by {
-      node.other_nodes_still_fit(other, at, @joins, join, @declared)
-    }
+    proof node.refused_nodes_fit(
+      was, @plain.nodes, roots.second, roots.first, named, @joins, @declared,
+    )
+    fail named
   }
 
-  @joins = proof_only(later)
+  join = made else return false
+  prove root_of(@joins, first) == roots.first and root_of(@joins, second) == roots.second
+  proof history.a_merge_moves_one_group(@joins, join)
+  proof node.merged_nodes_fit(was, @plain.nodes, @joins, join, @declared)
+  @joins = proof_only(@joins + [join])
   true
 }
