@@ -122,3 +122,22 @@ pub proof fn groups_stay_in_range(joins: [Join], document_count: Int, document: 
   about are_in_range(joins, document_count), root_of(joins, document)
   claim (0 <= document < document_count) == (0 <= root_of(joins, document) < document_count)
 }
+
+// How many parents there are between a document and its root, counting the root.
+pub spec fn depth(joins: [Join], document: Int) -> Int {
+  claim result >= 0
+
+  last = joins.last() else return 0
+  before = earlier(joins)
+  depth(before, document) + if are_joined(before, document, last.child_end) { 1 } else { 0 }
+}
+
+pub proof fn depth_counts_parents(joins: [Join], document: Int) {
+  require is_history(joins)
+  claim if adoption_of(joins, document) is some(adoption) {
+    are_joined(joins, document, adoption.parent)
+      and depth(joins, document) == depth(joins, adoption.parent) + 1
+  } else {
+    depth(joins, document) == 0
+  }
+}

@@ -1,7 +1,7 @@
 // One document's place in the forest. Each node has its own lock, and a root's lock stands for its
 // whole group.
 
-part node_fit, node_merge
+part node_depth, node_fit, node_merge
 
 import ./history { Join, adoption_of, are_joined, is_above, is_history, root_of, size_under }
 import ./prohibitions { Pair, Prohibitions }
@@ -70,6 +70,7 @@ internal fn Node.weight(self, _root: Int) -> Int {
 
 internal fn Node.prohibitions(self, _root: Int) -> List<Pair> {
   claim every pair: Pair { result.has(pair) == @has(pair) }
+  claim result.size == @prohibition_count() and result.all_distinct(pair => pair)
 
   @root().prohibitions?.pairs.keys() else []
 }
@@ -77,6 +78,10 @@ internal fn Node.prohibitions(self, _root: Int) -> List<Pair> {
 internal fn Node.add_prohibitions(edit self, _root: Int, pairs: [Pair]) {
   claim every pair: Pair { @has(pair) == ((old self).has(pair) or pairs.has(pair)) }
   claim every other: Id { @clash_with(other) == (old self).clash_with(other) }
+  claim @prohibition_count() >= (old self).prohibition_count()
+  claim if pairs.all_distinct(pair => pair) and every pair in pairs { not (old self).has(pair) } {
+    @prohibition_count() == (old self).prohibition_count() + pairs.size
+  }
 
   edit root = @root()
   var prohibitions = root.prohibitions.take() else Box.of(Prohibitions())

@@ -23,6 +23,8 @@ pub type State {
   claim every pair in @declared { not are_joined(@joins, pair.lower, pair.higher) }
   // No member or prohibition is ever lost or made up.
   claim @plain.fits(@joins, @declared)
+  // A tree's depth is at most log2 of its members and prohibitions.
+  claim node.are_shallow(@plain.nodes, @joins)
 
 spec fn State.has(self, document: Int) -> Bool { 0 <= document < @plain.nodes.size }
 
@@ -127,6 +129,7 @@ pub fn State.try_merge(edit self, roots: Roots, first: Id, second: Id) -> Bool f
   prove root_of(@joins, first) == roots.first and root_of(@joins, second) == roots.second
   proof history.a_merge_moves_one_group(@joins, join)
   proof node.merged_nodes_fit(was, @plain.nodes, @joins, join, @declared)
+  proof node.merged_nodes_are_shallow(was, @plain.nodes, @joins, join)
   @joins = proof_only(@joins + [join])
   true
 }
