@@ -141,3 +141,17 @@ pub proof fn depth_counts_parents(joins: [Join], document: Int) {
     depth(joins, document) == 0
   }
 }
+
+pub proof fn sizes_count_members(joins: [Join], document_count: Int, root: Int) {
+  require is_history(joins) and are_in_range(joins, document_count)
+  require 0 <= root < document_count and root_of(joins, root) == root
+  claim size_under(joins, root)
+    == range_list(0, document_count).count(document => root_of(joins, document) == root)
+
+  if joins.last() is some(last) {
+    before = earlier(joins)
+    a_merge_moves_one_group(before, last)
+    sizes_count_members(before, document_count, root)
+    sizes_count_members(before, document_count, root_of(before, last.child_end))
+  }
+}

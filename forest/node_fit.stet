@@ -14,6 +14,16 @@ pub spec fn Node.fits(self, document: Int, joins: [Join], declared: [Pair]) -> B
   }
 }
 
+pub spec fn Node.is_root(self) -> Bool { @role is :root(_) }
+
+pub spec fn Node.has_shortcut_to(self, upper: Int) -> Bool {
+  @role is :child(child) and child.shortcut == upper
+}
+
+pub spec fn Node.size(self) -> Int {
+  if @role is :root(root) { root.size } else { 0 }
+}
+
 spec fn Node.has_its_prohibitions(self, root: Int, joins: [Join], declared: [Pair]) -> Bool {
   every pair: Pair {
     @has(pair) == (declared.has(pair) and pair.touches(joins, root))

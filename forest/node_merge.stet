@@ -54,10 +54,6 @@ spec fn Node.is_new_child(self, parent: Int, join: Join, size: Int) -> Bool {
     and record.parent_end == join.parent_end
 }
 
-spec fn Node.size(self) -> Int {
-  if @role is :root(root) { root.size } else { 0 }
-}
-
 pub proof fn refused_nodes_fit(
   was: [Node],
   now: [Node],

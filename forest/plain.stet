@@ -41,11 +41,14 @@ pub spec fn Plain.fits(self, joins: [Join], declared: [Pair]) -> Bool {
 pub fn Plain.try_merge(edit self, roots: Roots, first: Id, second: Id) -> ProofOnly<Join>?
     fails Pair {
   spec was = old @nodes
+  spec one = was[roots.first]
+  spec other = was[roots.second]
 
-  require roots.first != roots.second and roots.first < @nodes.size and roots.second < @nodes.size
-  claim (succeeds and result is none)
-    == not (was[roots.first].toward_root(roots.first) == roots.first
-      and was[roots.second].toward_root(roots.second) == roots.second)
+  proved require roots.first != roots.second and roots.first < was.size and roots.second < was.size
+  proved require not (one.has_shortcut_to(roots.first) or other.has_shortcut_to(roots.second))
+  proved require one.size() + other.size() <= Id.max_value()
+  claim never panics
+  claim (succeeds and result is none) == not (one.is_root() and other.is_root())
   claim if succeeds and result is none { identical(@nodes, was) }
   claim if succeeds and result is some(join) {
     (join == Join { child_end: first, parent_end: second }

@@ -19,6 +19,10 @@ pub type Prohibitions {
   claim every _, pair in @clashes { @pairs.has(pair) }
 
 pub fn Pair.new(first: Id, second: Id) -> Pair {
+  claim result.lower <= result.higher
+  claim (result.lower, result.higher) == (first, second)
+    or (result.higher, result.lower) == (first, second)
+
   Pair { lower: min(first, second), higher: max(first, second) }
 }
 

@@ -40,6 +40,8 @@ pub fn State.new(document_count: u32) -> State {
 }
 
 pub fn State.toward_root(self, document: Id) -> Id {
+  proved require @has(document)
+  claim never panics
   claim if root_of(@joins, document) == document {
     result == document
   } else {
@@ -50,12 +52,16 @@ pub fn State.toward_root(self, document: Id) -> Id {
 }
 
 pub fn State.next_member(self, document: Id) -> Id {
+  proved require @has(document)
+  claim never panics
   claim rings.is_next(@joins, result, document)
 
   @plain.nodes[document].next_member(document)
 }
 
 pub fn State.merge_record(self, document: Id) -> node.MergeRecord? {
+  proved require @has(document)
+  claim never panics
   claim node.is_record_of(result, document, @joins)
 
   @plain.nodes[document].merge_record(document)
@@ -64,13 +70,15 @@ pub fn State.merge_record(self, document: Id) -> node.MergeRecord? {
 pub fn State.copy_pointers(edit self) -> List<Id> {
   claim result.size == @plain.nodes.size and listing.point_toward_roots(result, @joins)
   claim identical(self, old self)
+  claim never panics
 
   count = @plain.nodes.size
   with Nodes = edit @plain { listing.copy_pointers(count) }
 }
 
 pub fn State.set_shortcut(edit self, document: Id, upper: Id) {
-  proved require is_above(@joins, upper, document)
+  proved require @has(document) and is_above(@joins, upper, document)
+  claim never panics
   claim @joins == old @joins and @declared == old @declared
 
   with Nodes = edit @plain { Nodes.set_shortcut(document, upper) }
@@ -78,6 +86,7 @@ pub fn State.set_shortcut(edit self, document: Id, upper: Id) {
 
 pub fn State.try_keep_apart(edit self, roots: Roots, first: Id, second: Id) -> Bool {
   proved require @has(first) and @has(second) and roots.stand_for(first, second, @joins)
+  claim never panics
   claim result == (old self).are_roots(roots)
   claim @declared == if result { old @declared + [Pair(first, second)] } else { old @declared }
   claim @joins == old @joins
@@ -91,6 +100,7 @@ pub fn State.try_merge(edit self, roots: Roots, first: Id, second: Id) -> Bool f
   spec is_forbidden = any pair in old @declared { pair.lies_between(first, second, old @joins) }
 
   proved require @has(first) and @has(second) and roots.stand_for(first, second, @joins)
+  claim never panics
 
   // A merge is refused just when a prohibition lies between its groups, and it names one.
   claim if fails Pair(named) {
@@ -112,6 +122,10 @@ pub fn State.try_merge(edit self, roots: Roots, first: Id, second: Id) -> Bool f
 
   spec was = @plain.nodes
   proof if @are_roots(roots) {
+    history.sizes_count_members(@joins, was.size, roots.first)
+    history.sizes_count_members(@joins, was.size, roots.second)
+    prove history.size_under(@joins, roots.first) + history.size_under(@joins, roots.second)
+      <= was.size
     node.shared_prohibitions_lie_between(was, roots.first, roots.second, @joins, @declared)
   }
 
