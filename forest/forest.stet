@@ -70,6 +70,7 @@ pub fn are_together(first: Id, second: Id) -> Bool {
   true
 }
 
+// What `State` in proved.stet asks of the roots that a try is given.
 spec fn were_found(roots: Roots, first: Id, second: Id) -> Bool {
   every joins: List<Join> {
     if pointers_fit(joins) { roots.stand_for(first, second, joins) }

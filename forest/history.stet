@@ -123,7 +123,7 @@ pub proof fn groups_stay_in_range(joins: [Join], document_count: Int, document: 
   claim (0 <= document < document_count) == (0 <= root_of(joins, document) < document_count)
 }
 
-// How many parents there are between a document and its root, counting the root.
+// How many parents a document has to climb through to reach its root.
 pub spec fn depth(joins: [Join], document: Int) -> Int {
   claim result >= 0
 
@@ -150,7 +150,6 @@ pub proof fn sizes_count_members(joins: [Join], document_count: Int, root: Int) 
 
   if joins.last() is some(last) {
     before = earlier(joins)
-    a_merge_moves_one_group(before, last)
     sizes_count_members(before, document_count, root)
     sizes_count_members(before, document_count, root_of(before, last.child_end))
   }

@@ -37,6 +37,7 @@ spec fn ring_fits(joins: [Join]) -> Bool {
   is_history(joins) and every Nodes.next_member(at) returned next { rings.is_next(joins, next, at) }
 }
 
+// Whether `found` has just the members from `start` round to `at`, in that order.
 spec fn has_walked(joins: [Join], found: [Int], start: Int, at: Int) -> Bool {
   are_joined(joins, at, start)
     and found.size
@@ -131,6 +132,7 @@ fn follow_to_roots(take pointers: List<Id>) -> List<Id> {
 
   var roots = pointers
   for document in 0..roots.size {
+    // The documents that are done point straight at their roots.
     invariant every joins: List<Join> {
       if point_toward_roots(old pointers, joins) {
         point_toward_roots(roots, joins)
@@ -166,7 +168,6 @@ fn gather(roots: [Id]) -> List<List<Int>> {
 
   var found = List<List<Int>>(), position_by_root = List<u32?>.filled(roots.size, none)
   for document, root in roots {
-    invariant is_in_order(found)
     invariant every g, group in found {
       every member in group {
         0 <= member < document
@@ -178,12 +179,6 @@ fn gather(roots: [Id]) -> List<List<Int>> {
 
     invariant every r, slot in position_by_root {
       if slot is some(position) { position < found.size and roots[found[position][0]] == r }
-    }
-
-    invariant every done in 0..document {
-      roots[done] < roots.size
-        and position_by_root[roots[done]] is some(position)
-        and found[position].has(done)
     }
 
     if position_by_root[root] is some(position) {

@@ -20,6 +20,4 @@ pub proof fn merged_nodes_are_shallow(was: [Node], now: [Node], joins: [Join], j
   require are_shallow(was, joins) and not are_joined(joins, join.child_end, join.parent_end)
   require is_merge(was, now, root_of(joins, join.child_end), root_of(joins, join.parent_end), join)
   claim are_shallow(now, joins + [join])
-
-  history.a_merge_moves_one_group(joins, join)
 }

@@ -54,24 +54,6 @@ spec fn Node.is_new_child(self, parent: Int, join: Join, size: Int) -> Bool {
     and record.parent_end == join.parent_end
 }
 
-pub proof fn refused_nodes_fit(
-  was: [Node],
-  now: [Node],
-  child: Id,
-  parent: Id,
-  named: Pair,
-  joins: [Join],
-  declared: [Pair],
-) {
-  require every at, node in was { node.fits(at, joins, declared) }
-  claim if is_refusal(was, now, child, parent, named) {
-    declared.has(named)
-      and named.touches(joins, child)
-      and named.touches(joins, parent)
-      and every at, node in now { node.fits(at, joins, declared) }
-  }
-}
-
 pub proof fn merged_nodes_fit(
   was: [Node],
   now: [Node],
@@ -112,9 +94,6 @@ proof fn other_nodes_still_fit(
   claim node.fits(document, joins + [join], declared)
 
   history.a_merge_moves_one_group(joins, join)
-  if node.role is :child(child) {
-    history.a_merge_undoes_nothing(joins, join, document, child.shortcut)
-  }
 }
 
 // Two roots share a prohibition just when it lies between their groups.

@@ -37,7 +37,7 @@ pub spec fn Plain.fits(self, joins: [Join], declared: [Pair]) -> Bool {
     and every at, node in @nodes { node.fits(at, joins, declared) }
 }
 
-// Returns the merge that it made, or none if either root had been merged away.
+// Runs the real step. Returns the merge that it made, or none if either root had been merged away.
 pub fn Plain.try_merge(edit self, roots: Roots, first: Id, second: Id) -> ProofOnly<Join>?
     fails Pair {
   spec was = old @nodes

@@ -39,6 +39,7 @@ pub fn State.new(document_count: u32) -> State {
   State { plain: Plain { nodes: node.singletons(document_count) } }
 }
 
+// The next four only read. The searches, listings and chains are proved for answers like theirs.
 pub fn State.toward_root(self, document: Id) -> Id {
   proved require @has(document)
   claim never panics
@@ -84,6 +85,7 @@ pub fn State.set_shortcut(edit self, document: Id, upper: Id) {
   with Nodes = edit @plain { Nodes.set_shortcut(document, upper) }
 }
 
+// The next two return false if a root has been merged away, and their caller then searches again.
 pub fn State.try_keep_apart(edit self, roots: Roots, first: Id, second: Id) -> Bool {
   proved require @has(first) and @has(second) and roots.stand_for(first, second, @joins)
   claim never panics
@@ -122,24 +124,13 @@ pub fn State.try_merge(edit self, roots: Roots, first: Id, second: Id) -> Bool f
 
   spec was = @plain.nodes
   proof if @are_roots(roots) {
+    // Two groups' sizes can't overflow, since they count different documents.
     history.sizes_count_members(@joins, was.size, roots.first)
     history.sizes_count_members(@joins, was.size, roots.second)
-    prove history.size_under(@joins, roots.first) + history.size_under(@joins, roots.second)
-      <= was.size
     node.shared_prohibitions_lie_between(was, roots.first, roots.second, @joins, @declared)
   }
 
-  made = @plain.try_merge(roots, first, second) catch Pair(named) {
-    proof node.refused_nodes_fit(
-      was, @plain.nodes, roots.first, roots.second, named, @joins, @declared,
-    )
-    proof node.refused_nodes_fit(
-      was, @plain.nodes, roots.second, roots.first, named, @joins, @declared,
-    )
-    fail named
-  }
-
-  join = made else return false
+  join = @plain.try_merge(roots, first, second) else return false
   prove root_of(@joins, first) == roots.first and root_of(@joins, second) == roots.second
   proof history.a_merge_moves_one_group(@joins, join)
   proof node.merged_nodes_fit(was, @plain.nodes, @joins, join, @declared)

@@ -9,22 +9,19 @@ pub data Roots { first: Id, second: Id }
 // A walk from a document toward its root.
 type Climb { start: Id, at: Id, steps: Int = 0, is_at_root: Bool = false }
 
-// Claims can't see the calls of a port that a proof provides, so they name this function.
-fn toward_root(document: Id) -> Id { Nodes.toward_root(document) }
-
 // Each pointer that has been read leads toward its root, as these merges leave it. Other threads
 // can't make that false, since later merges keep a document above those that it was above.
 pub spec fn pointers_fit(joins: [Join]) -> Bool {
-  every toward_root(document) returned upper { is_at_or_above(joins, upper, document) }
+  every Nodes.toward_root(document) returned upper { is_at_or_above(joins, upper, document) }
 }
 
 spec fn is_at_or_above(joins: [Join], upper: Int, document: Int) -> Bool {
   upper == document or is_above(joins, upper, document)
 }
 
-spec fn was_a_root(document: Id) -> Bool { toward_root(document) returned document }
+spec fn was_a_root(document: Id) -> Bool { Nodes.toward_root(document) returned document }
 
-fn is_root(document: Id) -> Bool { toward_root(document) == document }
+fn is_root(document: Id) -> Bool { Nodes.toward_root(document) == document }
 
 pub fn Roots.are_current(self) -> Bool {
   claim if result { was_a_root(@first) and was_a_root(@second) }
@@ -58,7 +55,7 @@ pub fn separate_roots(first: Id, second: Id) -> Roots? {
     }
   }
 
-  claim never uses Nodes except [toward_root, Nodes.set_shortcut]
+  claim never uses Nodes except [Nodes.toward_root, Nodes.set_shortcut]
 
   (one, other) = climb_in_turn(first, second)
   one.leave_shortcut()
@@ -79,6 +76,8 @@ fn climb_in_turn(first: Id, second: Id) -> (Climb, Climb) {
   while one.at != other.at and not (one.is_at_root and other.is_at_root) {
     invariant if one.is_at_root { was_a_root(one.at) }
     invariant if other.is_at_root { was_a_root(other.at) }
+
+    // Each climb is still in its own group, and above where it began once it has moved.
     invariant every joins: List<Join> {
       if pointers_fit(joins) { one.has_risen(joins) and other.has_risen(joins) }
     }
@@ -98,7 +97,7 @@ fn Climb.new(start: Id) -> Climb { Climb { start, at: start } }
 
 fn Climb.step(edit self) {
   if @is_at_root { return }
-  above = toward_root(@at)
+  above = Nodes.toward_root(@at)
   if above == @at {
     @is_at_root = true
   } else {
