@@ -13,6 +13,8 @@
 5. A listing never shows half a merge: it shows the groups as they were at one moment.
 6. The chain between two documents leads from one to the other, by merges that really were accepted.
 7. Threads never deadlock, and a merge asks for no locks outside its own two groups.
+8. Trees stay shallow in any order of merges: each level takes twice the members and prohibitions.
+9. `groups()` holds up merges only while it copies the pointers.
 
 ## Other rules
 - A document is together with itself. Merging it with itself returns `:already_together`, keeping it apart from itself is refused, and its chain to itself is empty.

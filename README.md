@@ -57,11 +57,27 @@ Locks cost almost nothing on one thread, and are most of the work on several. So
 Listing a million documents takes about 25 ms. Memory peaks at about 90 bytes a document, apart from prohibitions. The first try at merging two groups takes time in proportion to the lighter one's prohibitions, and a refusal is then remembered.
 
 ## What's proved and what's tested
-**Proved,** for one group's prohibitions (forest/prohibitions.stet): adding some loses none and makes none up. Comparing them with a list finds a shared one exactly when there is one. A remembered refusal is always one of that group's prohibitions.
+**Proved,** for any number of documents and calls, given that the locks keep each step whole:
+- Two documents declared separate never share a group.
+- A merge is refused just when a prohibition lies between its two groups, and the refusal names such a prohibition. An accepted merge carries over every member and prohibition.
+- A prohibition is refused just when its documents are already joined.
+- A refused call changes no group or prohibition.
+- `groups()` lists each document exactly once and in order, with just the documents that accepted merges lead to. `group_of` does the same for one group, if nothing is merged during the call.
+- A chain leads from one document to the other by accepted merges. Once `chain` knows that the two are together, it ends: in a group of n, it looks for fewer than n links, and reads at most 2n + 1 records for each.
+- A tree's depth is at most log2 of the number of its members and prohibitions.
+- No step panics while it holds a lock.
 
-**Only tested:** everything else, including the locking, and so each rule in NOTES.md as a whole.
-- tests/ compares every answer with a plain model, for generated calls on one thread and for simulated races. In a race, some order of the calls, one at a time, has to explain all of the answers.
-- test/stress.stet checks the answers that eight real threads get, on up to a million documents.
-- test/unrelated.stet checks that other groups can be merged and read while one is locked.
+**Where the proofs stop.** A step is an `atomic` block, or one operation on a node. The proofs have two halves:
+- forest/proved.stet runs each step's real code on real nodes, in a plain list with no locks. From any state that steps can leave, it proves what the step answers and that the rules still hold.
+- The claims in families.stet, and in forest/'s forest.stet, search.stet, listing.stet and chains.stet, cover the code between the steps. If the steps give such answers, a call gives each step what it needs, and returns the right result.
 
-**Checked at run time:** each document's number, and that a node which is changed as a root still is one.
+The prover checks each half, and that a later merge can't spoil a pointer or a record that was read. It doesn't check that the halves fit together, so compare them when you change either. forest/history.stet defines what a group is.
+
+**Only tested:**
+- The locking: that each step is whole, so that a listing never shows half a merge, that threads never deadlock, and that a call takes effect at one moment. tests/ compares every answer with a plain model, for generated calls on one thread and for simulated races. In a race, some order of the calls, one at a time, has to explain all of the answers. test/stress.stet checks the answers that eight real threads get, on up to a million documents.
+- By the same tests: that searches, retries and listings end, that a chain visits no document twice, and that `group_of`, a false from `are_together` and a none from `chain` are right during other threads' merges. They also cover the one line that each of those three, and `groups`, has in families.stet, and `new`.
+- That other groups can be merged and read while one is locked (test/unrelated.stet).
+- That `groups()` holds up merges only while it copies (test/listing.stet).
+- That searches leave shortcuts (forest/depth.tests), and that long lists of prohibitions aren't searched again and again (families.tests).
+
+**Checked at run time:** each document's number, and that an `atomic` block uses only the nodes that it has locked.
