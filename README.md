@@ -63,9 +63,9 @@ Listing a million documents takes about 25 ms. Memory peaks at about 90 bytes a 
 - A prohibition is refused just when its documents are already joined.
 - A refused call changes no group or prohibition.
 - `groups()` lists each document exactly once and in order, with just the documents that accepted merges lead to. `group_of` does the same for one group, if nothing is merged during the call.
-- A chain leads from one document to the other by accepted merges. Once `chain` knows that the two are together, it ends: in a group of n, it looks for fewer than n links, and reads at most 2n + 1 records for each.
+- A chain leads from one document to the other by accepted merges. Once `chain` knows that the two are together, in a group of n, it looks for fewer than n links, and reads at most 2n + 1 records for each. It's these counts that are proved. They mean that it ends, since each pass of its loops reads a record, finds a link or crosses one.
 - A tree's depth is at most log2 of the number of its members and prohibitions.
-- No step panics while it holds a lock.
+- No step panics while it holds a lock, unless it fails the run-time check of its locks, below.
 
 **Where the proofs stop.** A step is an `atomic` block, or one operation on a node. The proofs have two halves:
 - forest/proved.stet runs each step's real code on real nodes, in a plain list with no locks. From any state that steps can leave, it proves what the step answers and that the rules still hold.
