@@ -1,0 +1,29 @@
+#!/bin/sh
+# Adds this package to a new program, as README.md says to, and checks what that program can write.
+set -eu
+
+package=$PWD
+scratch=$(mktemp -d)
+trap 'rm -r "$scratch"' EXIT
+stet new "$scratch/app" tool empty
+cd "$scratch/app"
+
+# It exits with 3 to say that the package has to be trusted.
+stet add "$package" firm/families || [ $? = 3 ]
+sed -i.old 's|^package firm/families .*|& trusted|' package.stet
+
+echo "A function that calls the package can list the ports that it uses."
+cat > src/main.stet <<'END'
+import firm/families { Families }
+
+fn scan() -> List<List<Int>> uses Families, families.Nodes {
+  _ = families.merge(0, 2)
+  families.groups()
+}
+
+fn main() {
+  with Families = families.new(3) { Console.print("{scan()}") }
+}
+END
+listing=$(stet run src/main.stet)
+[ "$listing" = "[[0, 2], [1]]" ]
