@@ -37,7 +37,8 @@ pub fn perform(request: Request) -> Answer {
   }
 }
 
-fn perform_or_fail(request: Request) -> Answer {
+// This sees only what an importer does, so its `uses` shows that one can name every call's ports.
+fn perform_or_fail(request: Request) -> Answer uses families.Families, families.Nodes {
   match request {
     :merge(first, second) => :merged(families.merge(first, second))
     :keep_apart(first, second) => {
