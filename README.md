@@ -35,6 +35,8 @@ fn main() {
 
 Each call takes effect at one moment, and one that fails changes no group or prohibition. A number outside the collection fails with `UnknownDocument`.
 
+If a function that makes these calls lists its ports, as a package's public functions must, write `uses Families, families.Nodes`.
+
 demo/main.stet is a fuller example. Run it with `stet build demo/main.stet -o tmp/demo && tmp/demo`.
 
 ## How it works
@@ -78,6 +80,7 @@ The prover checks each half, and that a later merge can't spoil a pointer or a r
 - By the same tests: that searches, retries and listings end, that a chain visits no document twice, and that `group_of`, a false from `are_together` and a none from `chain` are right during other threads' merges. They also cover the one line that each of those three, and `groups`, has in families.stet, and `new`.
 - That other groups can be merged and read while one is locked (test/unrelated.stet).
 - That `groups()` holds up merges only while it copies (test/listing.stet).
+- That a program can add the package and list its ports, but can't change the nodes itself (test/importer.sh).
 - That searches leave shortcuts (forest/depth.tests), and that long lists of prohibitions aren't searched again and again (families.tests).
 
 **Checked at run time:** each document's number, and that an `atomic` block uses only the nodes that it has locked.

@@ -5,7 +5,7 @@ pub module
 import ./forest/chains
 import ./forest/forest
 import ./forest/listing
-import ./forest/node { Id, Nodes }
+import ./forest/node { Id, Node }
 import ./forest/prohibitions { Pair }
 
 pub const max_documents = 0xffff_ffff
@@ -15,6 +15,11 @@ pub const max_documents = 0xffff_ffff
 pub port Families {
   document_count() pure -> Size
 }
+
+// The forest, which is provided along with Families. The first argument of each operation is the
+// document whose node answers it. Importers can't call it, but have to name it in their `uses`
+// lists, so it can't be declared in a private module.
+internal locked port Nodes = Node
 
 pub type Collection { document_count: u32 }
 

@@ -4,10 +4,11 @@
 // isn't the forest's own tree, whose edges join roots. But each of those edges records the link
 // that made it, and a record never changes, so a chain is worked out without holding up any merge.
 
+import ../families { Nodes }
 import ./forest
 import ./history { Join, adoption_of, are_joined, group_size, is_history, rank }
 import ./meetings { is_below_meeting, met_at, splits }
-import ./node { Id, MergeRecord, Nodes, is_record_of }
+import ./node { Id, MergeRecord, is_record_of }
 import ./search { pointers_fit }
 
 // Two documents that a caller merged, in the direction that the chain crosses them.

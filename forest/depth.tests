@@ -1,7 +1,6 @@
 // A deep tree gives the right answers, but slowly. So these tests look at the nodes themselves.
 
-import families { Families }
-import ./node { Nodes }
+import ../families { Families, Nodes }
 import ../tests/requests { Request, document_count, perform }
 
 // Counts the merges that `chain` may have to climb, which no shortcut can skip.

@@ -6,8 +6,9 @@
 // blocks can't share a helper that takes a closure: a block that reaches the nodes through one
 // takes every lock, whatever keys it names.
 
+import ../families { Nodes }
 import ./history { Join, are_joined }
-import ./node { Id, MergeRecord, Nodes }
+import ./node { Id, MergeRecord }
 import ./prohibitions { Pair }
 import ./search { Roots, pointers_fit, separate_roots }
 

@@ -1,7 +1,8 @@
 // Lists groups as they were at one moment, while other threads go on merging.
 
+import ../families { Nodes }
 import ./history { Join, are_joined, group_size, is_history, root_of }
-import ./node { Id, Nodes }
+import ./node { Id }
 import ./rings
 
 // Returns the members of a document's group, in ascending order, holding one lock at a time.

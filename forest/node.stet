@@ -10,9 +10,6 @@ import ./rings
 // A document's number. It's narrow so that more nodes fit in the processor's cache.
 pub type Id = u32
 
-// The first argument of each operation is the document whose node answers it.
-pub locked port Nodes = Node
-
 // A group's members form a ring, by `next_member`.
 pub port type Node { next_member: Id, role: Role }
 

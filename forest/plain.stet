@@ -1,8 +1,9 @@
 // The real nodes in a plain list, with no locks. Proofs can follow what calls do to these.
 
+import ../families { Nodes }
 import ./forest
 import ./history { Join, are_in_range, is_history }
-import ./node { Id, Members, MergeRecord, Node, Nodes, is_merge, is_refusal }
+import ./node { Id, Members, MergeRecord, Node, is_merge, is_refusal }
 import ./prohibitions { Pair }
 import ./search { Roots }
 

@@ -4,10 +4,11 @@
 // runs one step's real code on real nodes. It may start from any state that the steps can leave,
 // and relies only on facts that no other step can undo. So threads can take turns in any order.
 
+import ../families { Nodes }
 import ./forest
 import ./history { Join, are_joined, root_of, is_above }
 import ./listing
-import ./node { Id, Nodes }
+import ./node { Id }
 import ./plain { Plain }
 import ./prohibitions { Pair }
 import ./rings

@@ -1,7 +1,8 @@
 // Finds roots. A search holds one lock at a time, so what it finds may be out of date at once.
 
+import ../families { Nodes }
 import ./history { Join, are_joined, is_above }
-import ./node { Id, Nodes }
+import ./node { Id }
 
 // Two documents' roots, as they were last seen.
 pub data Roots { first: Id, second: Id }

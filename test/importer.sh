@@ -27,3 +27,10 @@ fn main() {
 END
 listing=$(stet run src/main.stet)
 [ "$listing" = "[[0, 2], [1]]" ]
+
+echo "It can't get round a prohibition by changing the nodes itself."
+cat >> src/main.stet <<'END'
+
+fn force_merge() { families.Nodes.set_shortcut(2, 1) }
+END
+stet check 2>&1 | grep 'not-listed: `Nodes` is marked `internal`'

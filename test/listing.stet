@@ -1,8 +1,8 @@
 // Checks, on real threads, that `groups()` lets merges go ahead once it has copied the pointers.
 
 import cores
-import ../families { Families }
-import ../forest/node { Id, MergeRecord, Nodes }
+import ../families { Families, Nodes }
+import ../forest/node { Id, MergeRecord }
 
 const path_length = 50_000
 

@@ -2,8 +2,7 @@
 
 import cores
 import tasks
-import ../families { Families }
-import ../forest/node { Nodes }
+import ../families { Families, Nodes }
 
 const hold_time = 4s
 
