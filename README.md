@@ -63,7 +63,7 @@ Listing a million documents takes about 25 ms. Memory peaks at about 90 bytes a 
 - Two documents declared separate never share a group.
 - A merge is refused just when a prohibition lies between its two groups, and the refusal names such a prohibition. An accepted merge carries over every member and prohibition.
 - A prohibition is refused just when its documents are already joined.
-- A refused call changes no group or prohibition.
+- A refused call changes no group or prohibition, and nor does one that only reads.
 - `groups()` lists each document exactly once and in order, with just the documents that accepted merges lead to. `group_of` does the same for one group, if nothing is merged during the call.
 - A chain leads from one document to the other by accepted merges. Once `chain` knows that the two are together, in a group of n, it looks for fewer than n links, and reads at most 2n + 1 records for each. It's these counts that are proved. They mean that it ends, since each pass of its loops reads a record, finds a link or crosses one.
 - A tree's depth is at most log2 of the number of its members and prohibitions.
@@ -77,7 +77,7 @@ The prover checks each half, and that a later merge can't spoil a pointer or a r
 
 **Only tested:**
 - The locking: that each step is whole, so that a listing never shows half a merge, that threads never deadlock, and that a call takes effect at one moment. tests/ compares every answer with a plain model, for generated calls on one thread and for simulated races. In a race, some order of the calls, one at a time, has to explain all of the answers. test/stress.stet checks the answers that eight real threads get, on up to a million documents.
-- By the same tests: that searches, retries and listings end, that a chain visits no document twice, and that `group_of`, a false from `are_together` and a none from `chain` are right during other threads' merges. They also cover the one line that each of those three, and `groups`, has in families.stet, and `new`.
+- By the same tests: that searches, retries and listings end, that a chain visits no document twice, and that `group_of`, a false from `are_together` and a none from `chain` are right during other threads' merges. They also cover the line of families.stet that gives a collection one node for each document.
 - That other groups can be merged and read while one is locked (test/unrelated.stet).
 - That `groups()` holds up merges only while it copies (test/listing.stet).
 - That a program can add the package and list its ports, but can't change the nodes itself (test/importer.sh).

@@ -62,6 +62,9 @@ UnknownDocument is Shown {
 
 // Describes a collection of documents that are numbered from 0, each in a group of its own.
 pub fn new(document_count: Int) -> Collection fails InvalidCount {
+  claim succeeds == (0 <= document_count < 1 << 32)
+  claim if succeeds { result.document_count() == document_count }
+
   Collection {
     document_count: u32.of(document_count) else fail InvalidCount { count: document_count },
   }
@@ -84,6 +87,8 @@ pub fn merge(first: Int, second: Int) -> Merged fails Prohibition | UnknownDocum
     any forest.merge failed pair { pair.lower == named.first and pair.higher == named.second }
   }
 
+  claim never uses Nodes except [forest.merge]
+
   has_joined = forest.merge(id_of(first), id_of(second)) catch Pair(pair) {
     fail Prohibition { first: pair.lower, second: pair.higher }
   }
@@ -101,28 +106,58 @@ pub fn keep_apart(first: Int, second: Int) fails AlreadyTogether | UnknownDocume
 
   claim succeeds == (forest.keep_apart returned true)
   claim (fails AlreadyTogether) == (forest.keep_apart returned false)
+  claim never uses Nodes except [forest.keep_apart]
 
   if not forest.keep_apart(id_of(first), id_of(second)) { fail AlreadyTogether { first, second } }
 }
 
 pub fn are_together(first: Int, second: Int) -> Bool fails UnknownDocument uses Families, Nodes {
+  claim succeeds == (is_known(first) and is_known(second))
+  claim if succeeds {
+    any forest.are_together(one, other) returned answer {
+      one == first and other == second and answer == result
+    }
+  }
+
+  claim never uses Nodes except [forest.are_together]
+
   forest.are_together(id_of(first), id_of(second))
 }
 
 // Returns the members of a document's group, in ascending order, as they were at one moment.
 pub fn group_of(document: Int) -> List<Int> fails UnknownDocument uses Families, Nodes {
+  claim succeeds == is_known(document)
+  claim if succeeds {
+    any listing.group_of(asked) returned members { asked == document and members == result }
+  }
+
+  claim never uses Nodes except [listing.group_of]
+
   listing.group_of(id_of(document))
 }
 
 // Returns all of the groups as they were at one moment, in the order of their lowest members. It
 // holds up every merge while it copies one number for each document.
 pub fn groups() -> List<List<Int>> uses Families, Nodes {
+  claim any listing.groups(count) returned listed {
+    count == Families.document_count() and listed == result
+  }
+
+  claim never uses Nodes except [listing.groups]
+
   listing.groups(Families.document_count())
 }
 
 // Returns the merges that lead from one document to the other, or none if they're in different
 // groups. Only a merge that returned `:joined` is a link, so a chain never changes.
 pub fn chain(from: Int, to: Int) -> List<Link>? fails UnknownDocument uses Families, Nodes {
+  claim succeeds == (is_known(from) and is_known(to))
+  claim if succeeds {
+    any chains.chain(start, end) returned links { start == from and end == to and links == result }
+  }
+
+  claim never uses Nodes except [chains.chain]
+
   chains.chain(id_of(from), id_of(to))
 }
 
