@@ -25,7 +25,7 @@ fn main() {
 
 | Call | What it does |
 |-|-|
-| `new(count)` | Makes a collection of fewer than 2^32 documents, each alone, or fails with `InvalidCount`. |
+| `new(count)` | Describes a collection of fewer than 2^32 documents, or fails with `InvalidCount`. Each `with` that's given it starts afresh, with no merges or prohibitions. |
 | `merge(a, b)` | Returns `:joined` or `:already_together`, or fails with the `Prohibition` responsible. |
 | `keep_apart(a, b)` | Declares two documents separate, or fails with `AlreadyTogether`. |
 | `are_together(a, b)` | Says whether two documents share a group. |
@@ -42,7 +42,7 @@ demo/main.stet is a fuller example. Run it with `stet build demo/main.stet -o tm
 ## How it works
 A merge finds both roots, locks them in a fixed order, rechecks them, and puts the lighter group under the heavier. Each prohibition is filed with both of its groups, so the merge is refused just when the two roots share one. A merge records its members and its link in the two roots alone, which lets `group_of` and `chain` work without keeping a group locked.
 
-Two things can make unrelated calls wait. Stet's runtime spreads the documents over a fixed number of real locks (256, as measured), so two roots occasionally share one. And `groups()` holds every lock while it copies one number for each document.
+Two things can make unrelated calls wait. Stet's runtime spreads the documents over a fixed number of real locks (256, as measured), so two roots share one if their numbers differ by a multiple of that. And `groups()` holds every lock while it copies one number for each document.
 
 ## Speed
 These are the seconds that 20 million calls took on 10 million documents, on four cores. One call in 100 was a prohibition. To measure your own, run `stet build bench/main.stet -o tmp/bench && tmp/bench 10000000`.
@@ -56,10 +56,10 @@ These are the seconds that 20 million calls took on 10 million documents, on fou
 
 Locks cost almost nothing on one thread, and are most of the work on several. So add threads to scan faster, and not to merge faster.
 
-Listing a million documents takes about 25 ms. Memory peaks at about 90 bytes a document, apart from prohibitions. The first try at merging two groups takes time in proportion to the lighter one's prohibitions, and a refusal is then remembered.
+Listing a million documents takes about 25 ms. Memory peaks at about 100 bytes a document, and a prohibition between two groups that had none adds about 360. The first try at merging two groups takes time in proportion to the lighter one's prohibitions, and a refusal is then remembered.
 
 ## What's proved and what's tested
-**Proved,** for any number of documents and calls, given that the locks keep each step whole:
+**Proved,** for any number of documents and calls, given that the locks keep each step whole, and that the proofs' two halves fit together (see below):
 - Two documents declared separate never share a group.
 - A merge is refused just when a prohibition lies between its two groups, and the refusal names such a prohibition. An accepted merge carries over every member and prohibition.
 - A prohibition is refused just when its documents are already joined.
@@ -67,7 +67,7 @@ Listing a million documents takes about 25 ms. Memory peaks at about 90 bytes a 
 - `groups()` lists each document exactly once and in order, with just the documents that accepted merges lead to. `group_of` does the same for one group, if nothing is merged during the call.
 - A chain leads from one document to the other by accepted merges. Once `chain` knows that the two are together, in a group of n, it looks for fewer than n links, and reads at most 2n + 1 records for each. It's these counts that are proved. They mean that it ends, since each pass of its loops reads a record, finds a link or crosses one.
 - A tree's depth is at most log2 of the number of its members and prohibitions.
-- No step panics while it holds a lock, unless it fails the run-time check of its locks, below.
+- No step panics while it holds a lock, unless memory runs out or it fails the run-time check of its locks, below.
 
 **Where the proofs stop.** A step is an `atomic` block, or one operation on a node. The proofs have two halves:
 - forest/proved.stet runs each step's real code on real nodes, in a plain list with no locks. From any state that steps can leave, it proves what the step answers and that the rules still hold.

@@ -1,4 +1,4 @@
-// One document's place in the forest. Each node has its own lock, and a root's lock stands for its
+// One document's place in the forest. Nodes are locked one by one, and a root's lock stands for its
 // whole group.
 
 part node_depth, node_fit, node_merge
