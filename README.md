@@ -23,6 +23,8 @@ fn main() {
 }
 ```
 
+**All reviewers and scanners of one collection have to work inside one `with`.** Each `with` starts a new, empty collection, even from the same value. So a thread that writes its own doesn't see the others' prohibitions, and can merge documents that must stay apart, with no error.
+
 | Call | What it does |
 |-|-|
 | `new(count)` | Describes a collection of fewer than 2^32 documents, or fails with `InvalidCount`. Each `with` that's given it starts afresh, with no merges or prohibitions. |
@@ -42,7 +44,7 @@ demo/main.stet is a fuller example. Run it with `stet build demo/main.stet -o tm
 ## How it works
 A merge finds both roots, locks them in a fixed order, rechecks them, and puts the lighter group under the heavier. Each prohibition is filed with both of its groups, so the merge is refused just when the two roots share one. A merge records its members and its link in the two roots alone, which lets `group_of` and `chain` work without keeping a group locked.
 
-Two things can make unrelated calls wait. Stet's runtime spreads the documents over a fixed number of real locks (256, as measured), so two roots share one if their numbers differ by a multiple of that. And `groups()` holds every lock while it copies one number for each document.
+Two things can make unrelated calls wait, though neither ever changes an answer. Stet's runtime spreads the documents over a fixed number of real locks (256, as measured), so two roots share one if their numbers differ by a multiple of that. And `groups()` holds every lock while it copies one number for each document.
 
 ## Speed
 These are the seconds that 20 million calls took on 10 million documents, on four cores. One call in 100 was a prohibition. To measure your own, run `stet build bench/main.stet -o tmp/bench && tmp/bench 10000000`.
@@ -57,6 +59,8 @@ These are the seconds that 20 million calls took on 10 million documents, on fou
 Locks cost almost nothing on one thread, and are most of the work on several. So add threads to scan faster, and not to merge faster.
 
 Listing a million documents takes about 25 ms. Memory peaks at about 100 bytes a document, and a prohibition between two groups that had none adds about 360. The first try at merging two groups takes time in proportion to the lighter one's prohibitions, and a refusal is then remembered.
+
+**Thousands of groups that are all kept apart from each other are slow.** On one thread, trying to merge every pair of 1,000 such groups took 4 s, and of 2,000 took about 30 s. The time grows as the cube of their number.
 
 ## What's proved and what's tested
 **Proved,** for any number of documents and calls, given that the locks keep each step whole, and that the proofs' two halves fit together (see below):
