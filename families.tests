@@ -98,6 +98,27 @@ test "an empty collection has no documents" with Families = new(0) {
   expect groups().is_empty()
 }
 
+// The runtime has 256 locks, so these three may all have the same one.
+test "groups that share a lock stay distinct" with Families = new(600) {
+  expect merge(0, 256) == :joined
+  keep_apart(256, 512)
+  expect merge(512, 0) fails Prohibition { first: 256, second: 512 }
+  expect group_of(0) == [0, 256]
+}
+
+test "each `with` starts an empty collection, even from the same value" {
+  collection = new(6)
+  with Families = collection {
+    keep_apart(0, 5)
+    expect merge(1, 2) == :joined
+  }
+
+  with Families = collection {
+    expect groups() == [[0], [1], [2], [3], [4], [5]]
+    expect merge(0, 5) == :joined
+  }
+}
+
 expect new(-1) fails InvalidCount { count: -1 }
 expect new(max_documents + 1) fails InvalidCount { .. }
 expect new(max_documents) succeeds
