@@ -5,6 +5,7 @@
 import cores
 import families { AlreadyTogether, Families, Prohibition }
 import random
+import ./rules { check }
 
 const thread_count = 8
 const calls_per_prohibition = 10
@@ -63,10 +64,6 @@ fn work(seed: Int, call_count: Int) -> Answers {
   }
 
   answers
-}
-
-fn check(holds: Bool, rule: Str) {
-  if not holds { panic("broken: {rule}") }
 }
 
 // Checks a listing against the accepted links, and returns each document's position in it.

@@ -6,16 +6,10 @@
 import cores
 import families { Families, Link }
 import random
+import ./rules { check }
 
 const reader_count = 3
 const pairs_per_listing = 10
-
-// A built program's panic doesn't print its values, so the rule is logged first.
-fn check(holds: Bool, rule: Str) {
-  if holds { return }
-  Log.line("broken: {rule}")
-  panic("a rule is broken")
-}
 
 // Joins two blocks of one size as soon as both are whole, by the documents where they touch.
 fn join_blocks() {
