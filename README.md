@@ -81,7 +81,8 @@ The prover checks each half, and that a later merge can't spoil a pointer or a r
 
 **Only tested:**
 - The locking: that each step is whole, so that a listing never shows half a merge, that threads never deadlock, and that a call takes effect at one moment. tests/ compares every answer with a plain model, for generated calls on one thread and for simulated races. In a race, some order of the calls, one at a time, has to explain all of the answers. test/stress.stet checks the answers that eight real threads get, on up to a million documents. In test/whole_merges.stet, three real threads read while a fourth merges, and each answer has to have been true at one moment.
-- By the same tests: that searches, retries and listings end, that a chain visits no document twice, and that `group_of`, a false from `are_together` and a none from `chain` are right during other threads' merges. They also cover the line of families.stet that gives a collection one node for each document.
+- By the same tests: that searches, retries and listings end, that a chain visits no document twice, and that `group_of`, a false from `are_together` and a none from `chain` are right during other threads' merges.
+- That a collection has one node for each document. test/large.stet checks every document of 20 million.
 - That other groups can be merged and read while one is locked (test/unrelated.stet).
 - That `groups()` holds up merges only while it copies (test/listing.stet).
 - That a program can add the package and list its ports, but can't change the nodes itself (test/importer.sh).
