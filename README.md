@@ -64,6 +64,7 @@ Listing a million documents takes about 25 ms. Memory peaks at about 100 bytes a
 
 ## What's proved and what's tested
 **Proved,** for any number of documents and calls, given that the locks keep each step whole, and that the proofs' two halves fit together (see below):
+- At every count that `new` accepts, up to 4,294,967,295, a `with` makes a fresh node for each document.
 - Two documents declared separate never share a group.
 - A merge is refused just when a prohibition lies between its two groups, and the refusal names such a prohibition. An accepted merge carries over every member and prohibition.
 - A prohibition is refused just when its documents are already joined.
@@ -79,10 +80,12 @@ Listing a million documents takes about 25 ms. Memory peaks at about 100 bytes a
 
 The prover checks each half, and that a later merge can't spoil a pointer or a record that was read. It doesn't check that the halves fit together, so compare them when you change either. forest/history.stet defines what a group is.
 
+The claims on `start_collection`, in forest/proved.stet, cover the list of nodes that a `with` makes. The prover can't follow that list behind its locks, so the last step is only tested, below.
+
 **Only tested:**
 - The locking: that each step is whole, so that a listing never shows half a merge, that threads never deadlock, and that a call takes effect at one moment. tests/ compares every answer with a plain model, for generated calls on one thread and for simulated races. In a race, some order of the calls, one at a time, has to explain all of the answers. test/stress.stet checks the answers that eight real threads get, on up to a million documents. In test/whole_merges.stet, three real threads read while a fourth merges, and each answer has to have been true at one moment.
 - By the same tests: that searches, retries and listings end, that a chain visits no document twice, and that `group_of`, a false from `are_together` and a none from `chain` are right during other threads' merges.
-- That a collection has one node for each document. test/large.stet checks every document of 20 million.
+- That the whole list of nodes is put behind the locks, and that each document's number then reaches its own node. The largest count that's checked is 20,000,000, where test/large.stet tries every document.
 - That other groups can be merged and read while one is locked (test/unrelated.stet).
 - That `groups()` holds up merges only while it copies (test/listing.stet).
 - That a program can add the package and list its ports, but can't change the nodes itself (test/importer.sh).

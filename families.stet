@@ -24,6 +24,7 @@ internal locked port Nodes = Node
 pub type Collection { document_count: u32 }
 
 pub Collection is Families {
+  // `start_collection` in forest/proved.stet proves that this makes a node for each document.
   with Nodes = node.singletons(@document_count)
 
   fn document_count(self) -> Size { @document_count }

@@ -4,7 +4,7 @@
 // runs one step's real code on real nodes. It may start from any state that the steps can leave,
 // and relies only on facts that no other step can undo. So threads can take turns in any order.
 
-import ../families { Nodes }
+import ../families { Families, Nodes }
 import ./forest
 import ./history { Join, are_joined, root_of, is_above }
 import ./listing
@@ -38,6 +38,26 @@ pub fn State.new(document_count: u32) -> State {
   claim result.joins.is_empty() and result.declared.is_empty()
 
   State { plain: Plain { nodes: node.singletons(document_count) } }
+}
+
+// Provides a collection as a caller does, and returns the count that its calls check numbers
+// against. It's here because the prover only reads a provider's `with` line where that's used.
+pub fn start_collection(document_count: Int) -> Size {
+  claim succeeds == (0 <= document_count <= families.max_documents)
+  claim if succeeds { result == document_count }
+
+  // It makes the nodes that `State.new` begins with.
+  claim before node.singletons(count) { count == document_count }
+
+  // No document is taken for another. A port's keys wrap around its list, and each document's key
+  // still picks a node that was made for that document.
+  claim if succeeds {
+    any node.singletons returned nodes {
+      every document in 0..result { nodes[document % nodes.size].fits(document, [], []) }
+    }
+  }
+
+  with Families = families.new(document_count) { Families.document_count() }
 }
 
 // The next four only read. The searches, listings and chains are proved for answers like theirs.
