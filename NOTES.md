@@ -4,23 +4,30 @@
 None.
 
 ## Rules that must always hold
-1. Two documents declared separate never share a group.
-2. A merge is refused only for a prohibition between its two groups, and the refusal names it.
+1. Two documents under a standing prohibition never share a group.
+2. A merge is refused only for a standing prohibition between its two groups, and the refusal names it.
 3. A prohibition is refused if its documents are already joined, and only then.
-4. Every document is in exactly one group, with just the documents that accepted merges lead to.
-5. A listing never shows half a merge: it shows the groups as they were at one moment.
-6. The chain between two documents leads from one to the other, by merges that really were accepted.
+4. Every document is in exactly one group, with just the documents that standing matches lead to.
+5. No answer shows half a merge or half a withdrawal: each call takes effect at one moment.
+6. The chain between two documents leads from one to the other, by standing matches alone.
 7. Threads never deadlock, and a merge asks for no locks outside its own two groups.
 8. Trees stay shallow in any order of merges: each level takes twice the members and prohibitions.
 9. `groups()` holds up merges only while it copies the pointers.
 10. However large the collection, no document is ever taken for another.
+11. The time to withdraw, lift, or list matches or prohibitions goes with the groups concerned, and not with the collection.
+12. Repeating a match adds no memory.
 
 ## Other rules
-- Merges and prohibitions are permanent. To undo a mistake, replay the other decisions into a new collection.
+- Every accepted merge of two different documents is a match, even if they were already together. It counts once, in either order, and stands until it's withdrawn.
+- A withdrawal splits a group unless other standing matches lead from one of its documents to the other. Each prohibition goes with the document that it names.
+- One call lifts a prohibition, however often it was declared. Lifting merges nothing.
+- Only a standing match can be withdrawn, and only a standing prohibition lifted. Either failure names the pair as it was given.
+- A merge is judged by the groups and prohibitions as they now are. Nothing that was withdrawn, lifted or refused counts against it.
 - A collection's size is fixed when it's made. A caller that expects more documents can leave spare numbers, which are listed as groups of one.
-- A document is together with itself. Merging it with itself returns `:already_together`, keeping it apart from itself is refused, and its chain to itself is empty.
+- A document is together with itself. Merging it with itself returns `:already_together` and leaves no match, keeping it apart from itself is refused, and its chain to itself is empty.
 - Repeating a prohibition, in either order, succeeds and changes nothing.
 - A refusal names its prohibition with the lower number first. If several are responsible, it names any one of them.
-- Only a merge that joined two groups is a link. So there's one chain between two documents, and a later, more direct match doesn't shorten it.
+- A match that joins two groups becomes a link. So there's one chain between two documents, and a later, more direct match doesn't shorten it.
+- If a link is withdrawn and its group stays whole, the first match that bridges the gap becomes a link, going by lower number and then by higher. No other link changes.
 - Of a merge and a prohibition that contradict each other, the one that locks the roots first wins.
 - A collection is only in memory, and lasts until its `with` block ends. If it doesn't fit, the program runs out of memory at the `with`, though `new` succeeded.
