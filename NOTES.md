@@ -11,7 +11,7 @@ None.
 5. No answer shows half a merge or half a withdrawal: each call takes effect at one moment.
 6. The chain between two documents leads from one to the other, by standing matches alone.
 7. Threads never deadlock, and a merge asks for no locks outside its own two groups.
-8. Trees stay shallow in any order of merges: each level takes twice the members and prohibitions.
+8. Trees stay shallow in any order of merges and corrections: each level takes twice the members.
 9. `groups()` holds up merges only while it copies the pointers.
 10. However large the collection, no document is ever taken for another.
 11. The time to withdraw, lift, or list matches or prohibitions goes with the groups concerned, and not with the collection.

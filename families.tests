@@ -130,7 +130,7 @@ test "each failure says what was wrong" {
   expect "{InvalidCount { count: -1 }}" == "a collection has 0 to 4294967295 documents, not -1"
 }
 
-// Each of these two would take billions of steps, and so time out, without the saving that it
+// Each of these three would take far too many steps, and so time out, without the saving that it
 // names.
 const many = 50_000
 
@@ -139,6 +139,18 @@ test "a long list of prohibitions isn't searched for each small group" with Fami
   for document in 1..many { keep_apart(0, document) }
   for document in 1..many {
     expect merge(document, 0) fails Prohibition(e) and e.first == 0 and e.second == document
+  }
+}
+
+test "a long list of prohibitions isn't searched for each larger group" with Families = new(many) {
+  set_time_limit(10s)
+  for document in 2..many by 2 {
+    expect merge(document, document + 1) == :joined
+    keep_apart(0, document)
+  }
+
+  for document in 2..many by 2 {
+    expect merge(0, document + 1) fails Prohibition(e) and e.first == 0 and e.second == document
   }
 }
 

@@ -25,13 +25,11 @@ test "a document goes under a larger group, whichever is named first"
   for document in 0..100 { expect depth_of(document) <= 1 }
 }
 
-test "each level of a tree takes twice the members and prohibitions" (steps: List<Request>) {
+test "each level of a tree takes twice the members" (steps: List<Request>) {
   with Families = families.new(document_count) {
     for step in steps { _ = perform(step) }
     for group in families.groups() {
-      prohibitions =
-        steps.count(step => step is :keep_apart(one, other) and group.has(one) != group.has(other))
-      for member in group { expect 1 << depth_of(member) <= group.size + prohibitions }
+      for member in group { expect 1 << depth_of(member) <= group.size }
     }
   }
 }

@@ -88,11 +88,8 @@ spec fn were_seen_together(first: Id, second: Id) -> Bool {
 internal fn try_merge(roots: Roots, first: Id, second: Id) -> Bool {
   atomic Nodes[roots.first, roots.second] {
     if not roots.are_current() { return false }
-    if Nodes.weight(roots.first) < Nodes.weight(roots.second) {
-      attach(roots.first, roots.second, first, second)
-    } else {
-      attach(roots.second, roots.first, second, first)
-    }
+    if find_clash(roots) is some(clash) { fail clash }
+    join(roots, first, second)
   }
 
   true
@@ -108,14 +105,35 @@ internal fn try_keep_apart(roots: Roots, first: Id, second: Id) -> Bool {
   true
 }
 
-// Both roots must be locked. Nothing is undone by a failure, so that has to come first.
-fn attach(child: Id, parent: Id, child_end: Id, parent_end: Id) {
-  if Nodes.known_clash(parent, child) is some(clash) { fail clash }
-  pairs = Nodes.prohibitions(child)
-  if not pairs.is_empty() {
-    if Nodes.find_clash(parent, child, pairs) is some(clash) { fail clash }
-    Nodes.add_prohibitions(parent, pairs)
+// Returns a prohibition that lies between two groups, whose roots must be locked. It goes through
+// the shorter list, so that a long one isn't searched in merge after merge.
+fn find_clash(roots: Roots) -> Pair? {
+  first_count = Nodes.prohibition_count(roots.first)
+  second_count = Nodes.prohibition_count(roots.second)
+  if first_count == 0 or second_count == 0 { return none }
+  (shorter, longer) = if first_count < second_count {
+    (roots.first, roots.second)
+  } else {
+    (roots.second, roots.first)
   }
+
+  Nodes.known_clash(longer, shorter)
+    else Nodes.find_clash(longer, shorter, Nodes.prohibitions(shorter))
+}
+
+// Puts the smaller group under the larger, and both roots must be locked. Prohibitions don't count
+// toward a group's size, as lifting them would then leave a tree that's too deep.
+fn join(roots: Roots, first: Id, second: Id) {
+  if Nodes.members(roots.first).size < Nodes.members(roots.second).size {
+    attach(roots.first, roots.second, first, second)
+  } else {
+    attach(roots.second, roots.first, second, first)
+  }
+}
+
+fn attach(child: Id, parent: Id, child_end: Id, parent_end: Id) {
+  pairs = Nodes.prohibitions(child)
+  if not pairs.is_empty() { Nodes.add_prohibitions(parent, pairs) }
 
   parent_members = Nodes.members(parent)
   child_members = Nodes.members(child)

@@ -58,16 +58,13 @@ internal fn Node.members(self, _root: Int) -> Members {
   Members { size: @root().size, after_root: @next_member }
 }
 
-// The lighter group of a merge goes under the heavier. Counting members keeps the trees shallow,
-// and counting prohibitions keeps a long list of them from being searched in merge after merge.
-internal fn Node.weight(self, _root: Int) -> Int {
-  root = @root()
-  Int(root.size) + (root.prohibitions?.pairs.size else 0)
+internal fn Node.prohibition_count(self, _root: Int) -> Int {
+  @root().prohibitions?.pairs.size else 0
 }
 
 internal fn Node.prohibitions(self, _root: Int) -> List<Pair> {
   claim every pair: Pair { result.has(pair) == @has(pair) }
-  claim result.size == @prohibition_count() and result.all_distinct(pair => pair)
+  claim result.all_distinct(pair => pair)
 
   @root().prohibitions?.pairs.keys() else []
 }
@@ -75,10 +72,6 @@ internal fn Node.prohibitions(self, _root: Int) -> List<Pair> {
 internal fn Node.add_prohibitions(edit self, _root: Int, pairs: [Pair]) {
   claim every pair: Pair { @has(pair) == ((old self).has(pair) or pairs.has(pair)) }
   claim every other: Id { @clash_with(other) == (old self).clash_with(other) }
-  claim @prohibition_count() >= (old self).prohibition_count()
-  claim if pairs.all_distinct(pair => pair) and every pair in pairs { not (old self).has(pair) } {
-    @prohibition_count() == (old self).prohibition_count() + pairs.size
-  }
 
   edit root = @root()
   var prohibitions = root.prohibitions.take() else Box.of(Prohibitions())

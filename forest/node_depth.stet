@@ -2,18 +2,12 @@
 
 part of node
 
-// Each level of a tree takes twice as many members and prohibitions.
+// Each level of a tree takes twice as many members.
 pub spec fn are_shallow(nodes: [Node], joins: [Join]) -> Bool {
   every document in 0..nodes.size {
     nodes.get(root_of(joins, document)) is some(root)
-      and 1 << history.depth(joins, document) <= root.members_and_prohibitions()
+      and 1 << history.depth(joins, document) <= root.size()
   }
-}
-
-spec fn Node.members_and_prohibitions(self) -> Int { @size() + @prohibition_count() }
-
-spec fn Node.prohibition_count(self) -> Int {
-  if @role is :root(root) and root.prohibitions is some(all) { all.pairs.size } else { 0 }
 }
 
 pub proof fn merged_nodes_are_shallow(was: [Node], now: [Node], joins: [Join], join: Join) {

@@ -27,7 +27,6 @@ pub spec fn is_refusal(was: [Node], now: [Node], child: Id, parent: Id, named: P
 spec fn Node.has_remembered(self, was: Node, child: Int, named: Pair) -> Bool {
   @role is :root(_)
     and @size() == was.size()
-    and @prohibition_count() == was.prohibition_count()
     and @next_member == was.next_member
     and (every pair: Pair { @has(pair) == was.has(pair) })
     and every other: Id {
@@ -37,8 +36,7 @@ spec fn Node.has_remembered(self, was: Node, child: Int, named: Pair) -> Bool {
 
 spec fn Node.has_adopted(self, parent: Node, child: Node) -> Bool {
   @size() == parent.size() + child.size()
-    and @prohibition_count() == parent.prohibition_count() + child.prohibition_count()
-    and child.members_and_prohibitions() <= parent.members_and_prohibitions()
+    and child.size() <= parent.size()
     and @next_member == child.next_member
     and (every pair: Pair { @has(pair) == (parent.has(pair) or child.has(pair)) })
     and (every pair: Pair { not (parent.has(pair) and child.has(pair)) })

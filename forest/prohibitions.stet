@@ -45,14 +45,7 @@ pub fn Prohibitions.add_all(edit self, added: [Pair]) {
     @pairs.has(pair) == ((old @pairs).has(pair) or added.has(pair))
   }
 
-  claim @pairs.size >= old @pairs.size
-  claim if added.all_distinct(pair => pair) and every pair in added { not (old @pairs).has(pair) } {
-    @pairs.size == old @pairs.size + added.size
-  }
-
-  spec both = @pairs.keys() + added
   @pairs.extend(added)
-  proof if both.all_distinct(pair => pair) { pigeonhole(both, pair => pair, @pairs.keys()) }
 }
 
 // Returns a prohibition that this group shares with another, and remembers it for `known_clash`.

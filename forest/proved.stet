@@ -24,7 +24,7 @@ pub type State {
   claim every pair in @declared { not are_joined(@joins, pair.lower, pair.higher) }
   // No member or prohibition is ever lost or made up.
   claim @plain.fits(@joins, @declared)
-  // A tree's depth is at most log2 of its members and prohibitions.
+  // A tree's depth is at most log2 of its members.
   claim node.are_shallow(@plain.nodes, @joins)
 
 spec fn State.has(self, document: Int) -> Bool { 0 <= document < @plain.nodes.size }
