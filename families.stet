@@ -3,6 +3,7 @@
 pub module
 
 import ./forest/chains
+import ./forest/corrections
 import ./forest/forest
 import ./forest/listing
 import ./forest/node { Id, Node }
@@ -40,6 +41,9 @@ pub data Prohibition { first: Int, second: Int }
 // The failure of a prohibition on two documents that are in one group.
 pub data AlreadyTogether { first: Int, second: Int }
 
+// The failure to lift a pair that isn't a standing prohibition.
+pub data NotAProhibition { first: Int, second: Int }
+
 pub data InvalidCount { count: Int }
 pub data UnknownDocument { document: Int }
 
@@ -49,6 +53,12 @@ Prohibition is Shown {
 
 AlreadyTogether is Shown {
   fn text(self) -> LogLine { "documents {@first} and {@second} are already in one group" }
+}
+
+NotAProhibition is Shown {
+  fn text(self) -> LogLine {
+    "there is no prohibition on documents {@first} and {@second}"
+  }
 }
 
 InvalidCount is Shown {
@@ -97,7 +107,7 @@ pub fn merge(first: Int, second: Int) -> Merged fails Prohibition | UnknownDocum
   if has_joined { :joined } else { :already_together }
 }
 
-// Declares that two documents must never share a group.
+// Declares that two documents must not share a group, until that's lifted.
 pub fn keep_apart(first: Int, second: Int) fails AlreadyTogether | UnknownDocument
     uses Families, Nodes {
   claim (fails UnknownDocument) == not (is_known(first) and is_known(second))
@@ -110,6 +120,14 @@ pub fn keep_apart(first: Int, second: Int) fails AlreadyTogether | UnknownDocume
   claim never uses Nodes except [forest.keep_apart]
 
   if not forest.keep_apart(id_of(first), id_of(second)) { fail AlreadyTogether { first, second } }
+}
+
+// Takes back a prohibition. It merges nothing, so a merge that was refused has to be asked for
+// again.
+pub fn lift(first: Int, second: Int) fails NotAProhibition | UnknownDocument uses Families, Nodes {
+  if not corrections.lift(Pair(id_of(first), id_of(second))) {
+    fail NotAProhibition { first, second }
+  }
 }
 
 pub fn are_together(first: Int, second: Int) -> Bool fails UnknownDocument uses Families, Nodes {
@@ -160,6 +178,13 @@ pub fn chain(from: Int, to: Int) -> List<Link>? fails UnknownDocument uses Famil
   claim never uses Nodes except [chains.chain]
 
   chains.chain(id_of(from), id_of(to))
+}
+
+// Returns the standing prohibitions that name a member of a document's group, in ascending order.
+pub fn prohibitions_of(document: Int) -> List<Prohibition> fails UnknownDocument
+    uses Families, Nodes {
+  pairs = corrections.prohibitions_of(id_of(document))
+  pairs.map(pair => Prohibition { first: pair.lower, second: pair.higher })
 }
 
 spec fn is_known(document: Int) -> Bool { 0 <= document < Families.document_count() }

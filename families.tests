@@ -49,6 +49,36 @@ test "a prohibition can be repeated, in either order" with Families = new(2) {
   expect merge(1, 0) fails Prohibition { first: 0, second: 1 }
 }
 
+test "lifting one prohibition leaves the others, and merges nothing" with Families = new(4) {
+  expect merge(0, 1) == :joined and merge(2, 3) == :joined
+  keep_apart(0, 2)
+  keep_apart(2, 0)
+  expect merge(1, 3) fails Prohibition { first: 0, second: 2 }
+  keep_apart(3, 1)
+  expect prohibited_pairs(3) == [(0, 2), (1, 3)]
+  lift(2, 0)
+  expect merge(1, 3) fails Prohibition { first: 1, second: 3 }
+  lift(1, 3)
+  expect not are_together(1, 3)
+  expect merge(1, 3) == :joined
+}
+
+test "only a standing prohibition can be lifted, and it can be declared again"
+    with Families = new(3) {
+  expect merge(0, 1) == :joined
+  keep_apart(1, 2)
+  expect lift(2, 0) fails NotAProhibition { first: 2, second: 0 }
+  expect lift(1, 1) fails NotAProhibition { first: 1, second: 1 }
+  lift(1, 2)
+  expect lift(1, 2) fails NotAProhibition { first: 1, second: 2 }
+  keep_apart(2, 1)
+  expect merge(0, 2) fails Prohibition { first: 1, second: 2 }
+}
+
+fn prohibited_pairs(document: Int) -> List<(Int, Int)> {
+  prohibitions_of(document).map(pair => (pair.first, pair.second))
+}
+
 test "listings are in order, and include documents that are alone" with Families = new(6) {
   expect merge(5, 3) == :joined and merge(4, 2) == :joined and merge(3, 0) == :joined
   expect groups() == [[0, 3, 5], [1], [2, 4]]
@@ -90,6 +120,9 @@ test "a number outside the collection is refused" with Families = new(3) {
   expect chain(0, document) fails UnknownDocument(e) and e.document == document
   expect chain(document, 0) fails UnknownDocument(e) and e.document == document
   expect group_of(document) fails UnknownDocument(e) and e.document == document
+  expect lift(0, document) fails UnknownDocument(e) and e.document == document
+  expect lift(document, 0) fails UnknownDocument(e) and e.document == document
+  expect prohibitions_of(document) fails UnknownDocument(e) and e.document == document
   expect groups() == [[0], [1], [2]]
 }
 
@@ -126,6 +159,8 @@ expect new(max_documents) succeeds
 test "each failure says what was wrong" {
   expect "{Prohibition { first: 1, second: 2 }}" == "documents 1 and 2 must stay apart"
   expect "{AlreadyTogether { first: 2, second: 1 }}" == "documents 2 and 1 are already in one group"
+  expect "{NotAProhibition { first: 2, second: 1 }}"
+    == "there is no prohibition on documents 2 and 1"
   expect "{UnknownDocument { document: 9 }}" == "there is no document 9"
   expect "{InvalidCount { count: -1 }}" == "a collection has 0 to 4294967295 documents, not -1"
 }

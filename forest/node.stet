@@ -79,6 +79,14 @@ internal fn Node.add_prohibitions(edit self, _root: Int, pairs: [Pair]) {
   root.prohibitions = prohibitions
 }
 
+internal fn Node.has_prohibition(self, _root: Int, pair: Pair) -> Bool {
+  @root().prohibitions is some(all) and all.pairs.has(pair)
+}
+
+internal fn Node.remove_prohibition(edit self, _root: Int, pair: Pair) {
+  if edit @root().prohibitions is some(all) { all.remove(pair) }
+}
+
 internal fn Node.known_clash(self, _root: Int, other_root: Id) -> Pair? {
   (try @root().prohibitions).known_clash(other_root)
 }

@@ -18,6 +18,8 @@ pub Plain is Nodes {
   fn prohibition_count(self, at: Int) -> Int { @nodes[at].prohibition_count(at) }
   fn prohibitions(self, at: Int) -> List<Pair> { @nodes[at].prohibitions(at) }
   fn add_prohibitions(edit self, at: Int, pairs: [Pair]) { @nodes[at].add_prohibitions(at, pairs) }
+  fn has_prohibition(self, at: Int, pair: Pair) -> Bool { @nodes[at].has_prohibition(at, pair) }
+  fn remove_prohibition(edit self, at: Int, pair: Pair) { @nodes[at].remove_prohibition(at, pair) }
   fn known_clash(self, at: Int, other: Id) -> Pair? { @nodes[at].known_clash(at, other) }
 
   fn find_clash(edit self, at: Int, other: Id, pairs: [Pair]) -> Pair? {

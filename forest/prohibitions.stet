@@ -13,7 +13,7 @@ pub type Prohibitions {
   pub readonly pairs: Set<Pair>,
 
   // The pair that has been found to stand between this group and another, by that group's root.
-  // It saves a search when a refused merge is tried again. Groups only grow, so it can't go stale.
+  // It saves a search when a refused merge is tried again.
   clashes: Map<Id, Pair>,
 }
   claim every _, pair in @clashes { @pairs.has(pair) }
@@ -46,6 +46,11 @@ pub fn Prohibitions.add_all(edit self, added: [Pair]) {
   }
 
   @pairs.extend(added)
+}
+
+pub fn Prohibitions.remove(edit self, pair: Pair) {
+  @clashes = Map()
+  @pairs.swap_remove(pair)
 }
 
 // Returns a prohibition that this group shares with another, and remembers it for `known_clash`.

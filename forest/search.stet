@@ -24,6 +24,13 @@ spec fn was_a_root(document: Id) -> Bool { Nodes.toward_root(document) returned 
 
 fn is_root(document: Id) -> Bool { Nodes.toward_root(document) == document }
 
+// For callers that hold every lock, so that the root can't be merged away.
+pub fn find_root(document: Id) -> Id {
+  var climb = Climb(document)
+  while not climb.is_at_root { climb.step() }
+  climb.at
+}
+
 pub fn Roots.are_current(self) -> Bool {
   claim if result { was_a_root(@first) and was_a_root(@second) }
 

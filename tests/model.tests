@@ -1,6 +1,8 @@
-// A plain version of the package, written from SPEC.md. It only remembers what was accepted.
+// A plain version of the package, written from SPEC.md and NOTES.md. It only remembers what stands.
 
 pub data Model { links: List<(Int, Int)> = [], prohibitions: List<(Int, Int)> = [] }
+
+pub fn ordered(first: Int, second: Int) -> (Int, Int) { (min(first, second), max(first, second)) }
 
 // Returns every document that the links lead to, in ascending order.
 pub fn Model.group_of(self, document: Int) -> List<Int> {
@@ -42,4 +44,9 @@ pub fn Model.is_chain(self, start: Int, end: Int, steps: [(Int, Int)]) -> Bool {
 pub fn Model.broken_by(self, first: Int, second: Int) -> List<(Int, Int)> {
   linked = Model { links: @links + [(first, second)] }
   @prohibitions.filter(((one, other)) => linked.are_together(one, other))
+}
+
+pub fn Model.prohibitions_of(self, document: Int) -> List<(Int, Int)> {
+  group = @group_of(document)
+  @prohibitions.filter(((one, other)) => group.has(one) or group.has(other)).sorted()
 }

@@ -87,6 +87,13 @@ test "a chain is whole while its group is merged into another" {
   )
 }
 
+test "a prohibition is lifted once, and from both groups, while its roots are merged away" {
+  race(
+    [:keep_apart(0, 1), :merge(2, 3), :merge(4, 5)],
+    [[:lift(0, 1), :merge(3, 5)], [:merge(0, 2), :lift(1, 0)], [:merge(1, 4), :prohibitions_of(5)]],
+  )
+}
+
 type Script = List<Request> where it.size <= 4
 
 test "any three threads agree with the model" (setup: Script, a: Script, b: Script, c: Script) {

@@ -2,7 +2,7 @@
 // answers.
 
 import families
-import ./model { Model }
+import ./model { Model, ordered }
 
 // With so few, generated requests often meet in one group.
 pub const document_count = 8
@@ -16,6 +16,8 @@ pub type Request =
   | group_of(Document)
   | groups
   | chain(Document, Document)
+  | lift(Document, Document)
+  | prohibitions_of(Document)
 
 pub type Answer =
   | merged(families.Merged)
@@ -26,12 +28,16 @@ pub type Answer =
   | group(List<Int>)
   | groups(List<List<Int>>)
   | chain(List<families.Link>?)
+  | lifted
+  | not_a_prohibition(families.NotAProhibition)
+  | pairs(List<(Int, Int)>)
 
 pub fn perform(request: Request) -> Answer {
   perform_or_fail(request) catch failure {
     match failure {
       families.Prohibition(prohibition) => :forbidden(prohibition)
       families.AlreadyTogether(pair) => :too_late(pair)
+      families.NotAProhibition(pair) => :not_a_prohibition(pair)
       families.UnknownDocument(_) => panic("every Document exists")
     }
   }
@@ -49,6 +55,12 @@ fn perform_or_fail(request: Request) -> Answer uses families.Families, families.
     :group_of(document) => :group(families.group_of(document))
     :groups => :groups(families.groups())
     :chain(from, to) => :chain(families.chain(from, to))
+    :lift(first, second) => {
+      families.lift(first, second)
+      :lifted
+    }
+    :prohibitions_of(document) =>
+      :pairs(families.prohibitions_of(document).map(pair => (pair.first, pair.second)))
   }
 }
 
@@ -70,7 +82,7 @@ pub fn fits(edit model: Model, request: Request, answer: Answer) -> Bool {
         return answer == :too_late(families.AlreadyTogether { first, second })
       }
 
-      model.prohibitions.push((min(first, second), max(first, second)))
+      model.prohibitions.push_unique(ordered(first, second))
       answer == :kept_apart
     }
     :are_together(first, second) => answer == :together(model.are_together(first, second))
@@ -81,6 +93,15 @@ pub fn fits(edit model: Model, request: Request, answer: Answer) -> Bool {
       :chain(some(links)) = answer else return false
       model.is_chain(from, to, links.map(link => (link.from, link.to)))
     }
+    :lift(first, second) => {
+      if not model.prohibitions.has(ordered(first, second)) {
+        return answer == :not_a_prohibition(families.NotAProhibition { first, second })
+      }
+
+      model.prohibitions.retain(pair => pair != ordered(first, second))
+      answer == :lifted
+    }
+    :prohibitions_of(document) => answer == :pairs(model.prohibitions_of(document))
   }
 }
 
@@ -89,7 +110,7 @@ pub fn fits(edit model: Model, request: Request, answer: Answer) -> Bool {
 pub fn audit() -> List<Request> {
   var requests: List<Request> = [:groups]
   for first in 0..document_count {
-    requests.push(:group_of(first))
+    requests.extend([:group_of(first), :prohibitions_of(first)])
     for second in 0..first {
       requests.extend([:are_together(first, second), :chain(first, second)])
     }
