@@ -34,6 +34,9 @@ pub Collection is Families {
 pub type Link = chains.Link
 pub type Merged = joined | already_together
 
+// Two documents that were merged, with the lower number first.
+pub data Match { first: Int, second: Int }
+
 // Two documents that were declared separate, with the lower number first. A refused merge fails
 // with the one that's responsible.
 pub data Prohibition { first: Int, second: Int }
@@ -81,8 +84,9 @@ pub fn new(document_count: Int) -> Collection fails InvalidCount {
   }
 }
 
-// Puts two documents, and everything that's grouped with either, in one group. If that would
-// join a pair that must stay apart, it fails with one such pair, and changes nothing.
+// Puts two documents, and everything that's grouped with either, in one group, and remembers the
+// two as a match. If that would join a pair that must stay apart, it fails with one such pair, and
+// changes nothing.
 pub fn merge(first: Int, second: Int) -> Merged fails Prohibition | UnknownDocument
     uses Families, Nodes {
   claim (fails UnknownDocument) == not (is_known(first) and is_known(second))
@@ -178,6 +182,12 @@ pub fn chain(from: Int, to: Int) -> List<Link>? fails UnknownDocument uses Famil
   claim never uses Nodes except [chains.chain]
 
   chains.chain(id_of(from), id_of(to))
+}
+
+// Returns the standing matches in a document's group, in ascending order.
+pub fn matches_of(document: Int) -> List<Match> fails UnknownDocument uses Families, Nodes {
+  pairs = corrections.matches_of(id_of(document))
+  pairs.map(pair => Match { first: pair.lower, second: pair.higher })
 }
 
 // Returns the standing prohibitions that name a member of a document's group, in ascending order.

@@ -75,6 +75,29 @@ test "only a standing prohibition can be lifted, and it can be declared again"
   expect merge(0, 2) fails Prohibition { first: 1, second: 2 }
 }
 
+test "each accepted merge of two documents is one match" with Families = new(5) {
+  keep_apart(4, 2)
+  expect merge(2, 1) == :joined and merge(0, 1) == :joined
+  for (first, second) in [(1, 2), (2, 0), (0, 2), (1, 1)] {
+    expect merge(first, second) == :already_together
+  }
+
+  expect merge(0, 4) fails Prohibition { .. }
+  expect matched_pairs(1) == [(0, 1), (0, 2), (1, 2)]
+  expect matched_pairs(3).is_empty() and matched_pairs(4).is_empty()
+}
+
+test "a document can have any number of matches" with Families = new(many) {
+  set_time_limit(10s)
+  for document in reverse 1..many { expect merge(document, 0) == :joined }
+  for document in 1..many { expect merge(0, document) == :already_together }
+  expect matched_pairs(1) == List.filled_by(many - 1, at => (0, at + 1))
+}
+
+fn matched_pairs(document: Int) -> List<(Int, Int)> {
+  matches_of(document).map(pair => (pair.first, pair.second))
+}
+
 fn prohibited_pairs(document: Int) -> List<(Int, Int)> {
   prohibitions_of(document).map(pair => (pair.first, pair.second))
 }
@@ -122,6 +145,7 @@ test "a number outside the collection is refused" with Families = new(3) {
   expect group_of(document) fails UnknownDocument(e) and e.document == document
   expect lift(0, document) fails UnknownDocument(e) and e.document == document
   expect lift(document, 0) fails UnknownDocument(e) and e.document == document
+  expect matches_of(document) fails UnknownDocument(e) and e.document == document
   expect prohibitions_of(document) fails UnknownDocument(e) and e.document == document
   expect groups() == [[0], [1], [2]]
 }

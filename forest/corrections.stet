@@ -2,6 +2,7 @@
 // There's a fixed number of those, however large the collection is.
 
 import ../families { Nodes }
+import ./listing
 import ./node { Id }
 import ./prohibitions { Pair }
 import ./search { find_root }
@@ -17,6 +18,19 @@ pub fn lift(pair: Pair) -> Bool {
   }
 
   true
+}
+
+pub fn matches_of(document: Id) -> List<Pair> {
+  in_order(atomic Nodes { matches_among(listing.group_of(document)) })
+}
+
+fn matches_among(members: [Int]) -> List<Pair> {
+  var matches = List<Pair>()
+  for member in members {
+    for higher in Nodes.partners(member) { matches.push(Pair { lower: Id(member), higher }) }
+  }
+
+  matches
 }
 
 pub fn prohibitions_of(document: Id) -> List<Pair> {

@@ -27,12 +27,14 @@ pub fn merge(first: Id, second: Id) -> Bool {
     result == (try_merge returned true) and (result or were_seen_together(first, second))
   }
 
-  claim never uses Nodes except [separate_roots, try_merge]
+  claim never uses Nodes except [separate_roots, try_merge, add_match]
 
+  if first == second { return false }
   while separate_roots(first, second) is some(roots) {
     if try_merge(roots, first, second) { return true }
   }
 
+  add_match(Pair(first, second))
   false
 }
 
@@ -86,10 +88,11 @@ spec fn were_seen_together(first: Id, second: Id) -> Bool {
 
 // The next two return false, and change nothing, if either root has been merged away.
 internal fn try_merge(roots: Roots, first: Id, second: Id) -> Bool {
-  atomic Nodes[roots.first, roots.second] {
+  atomic Nodes[roots.first, roots.second, first, second] {
     if not roots.are_current() { return false }
     if find_clash(roots) is some(clash) { fail clash }
     join(roots, first, second)
+    add_match(Pair(first, second))
   }
 
   true
@@ -104,6 +107,8 @@ internal fn try_keep_apart(roots: Roots, first: Id, second: Id) -> Bool {
 
   true
 }
+
+fn add_match(pair: Pair) { Nodes.add_match(pair.lower, pair.higher) }
 
 // Returns a prohibition that lies between two groups, whose roots must be locked. It goes through
 // the shorter list, so that a long one isn't searched in merge after merge.

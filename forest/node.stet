@@ -4,6 +4,7 @@
 part node_depth, node_fit, node_merge
 
 import ./history { Join, adoption_of, are_joined, is_above, is_history, root_of, size_under }
+import ./partners { Partners }
 import ./prohibitions { Pair, Prohibitions }
 import ./rings
 
@@ -11,7 +12,7 @@ import ./rings
 pub type Id = u32
 
 // A group's members form a ring, by `next_member`.
-pub port type Node { next_member: Id, role: Role }
+pub port type Node { next_member: Id, role: Role, partners: Partners = Partners() }
 
 // A node begins as a root. Once it has become a child, it stays one.
 type Role = root(Root) | child(Child)
@@ -57,6 +58,10 @@ internal fn Node.next_member(self, _document: Int) -> Id { @next_member }
 internal fn Node.members(self, _root: Int) -> Members {
   Members { size: @root().size, after_root: @next_member }
 }
+
+internal fn Node.add_match(edit self, _lower: Int, higher: Id) { @partners.add(higher) }
+
+internal fn Node.partners(self, _lower: Int) -> List<Id> { @partners.list() }
 
 internal fn Node.prohibition_count(self, _root: Int) -> Int {
   @root().prohibitions?.pairs.size else 0

@@ -15,6 +15,8 @@ pub Plain is Nodes {
   fn merge_record(self, at: Int) -> MergeRecord? { @nodes[at].merge_record(at) }
   fn next_member(self, at: Int) -> Id { @nodes[at].next_member(at) }
   fn members(self, at: Int) -> Members { @nodes[at].members(at) }
+  fn add_match(edit self, at: Int, higher: Id) { @nodes[at].add_match(at, higher) }
+  fn partners(self, at: Int) -> List<Id> { @nodes[at].partners(at) }
   fn prohibition_count(self, at: Int) -> Int { @nodes[at].prohibition_count(at) }
   fn prohibitions(self, at: Int) -> List<Pair> { @nodes[at].prohibitions(at) }
   fn add_prohibitions(edit self, at: Int, pairs: [Pair]) { @nodes[at].add_prohibitions(at, pairs) }

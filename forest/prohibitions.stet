@@ -6,7 +6,7 @@
 import ./history { Join, are_joined }
 import ./node { Id }
 
-// Two documents that must stay apart. They're in order so that a pair has only one spelling.
+// The two documents of a prohibition or a match. They're in order so that it has only one spelling.
 pub data Pair { lower: Id, higher: Id }
 
 pub type Prohibitions {

@@ -1,14 +1,19 @@
 // A plain version of the package, written from SPEC.md and NOTES.md. It only remembers what stands.
 
-pub data Model { links: List<(Int, Int)> = [], prohibitions: List<(Int, Int)> = [] }
+// Each pair has its lower number first. The links are among the matches.
+pub data Model {
+  matches: List<(Int, Int)> = [],
+  links: List<(Int, Int)> = [],
+  prohibitions: List<(Int, Int)> = [],
+}
 
 pub fn ordered(first: Int, second: Int) -> (Int, Int) { (min(first, second), max(first, second)) }
 
-// Returns every document that the links lead to, in ascending order.
+// Returns every document that the matches lead to, in ascending order.
 pub fn Model.group_of(self, document: Int) -> List<Int> {
   var reached: List<Int> = [document], done = 0
   while done < reached.size {
-    for (first, second) in @links {
+    for (first, second) in @matches {
       if first == reached[done] { reached.push_unique(second) }
       if second == reached[done] { reached.push_unique(first) }
     }
@@ -32,7 +37,7 @@ pub fn Model.is_chain(self, start: Int, end: Int, steps: [(Int, Int)]) -> Bool {
   var at = start, visited: List<Int> = [start]
   for (from, to) in steps {
     if from != at or visited.has(to) { return false }
-    if not (@links.has((from, to)) or @links.has((to, from))) { return false }
+    if not @links.has(ordered(from, to)) { return false }
     visited.push(to)
     at = to
   }
@@ -40,10 +45,15 @@ pub fn Model.is_chain(self, start: Int, end: Int, steps: [(Int, Int)]) -> Bool {
   at == end
 }
 
-// Returns the prohibitions whose documents would share a group if this link were added.
+// Returns the prohibitions whose documents would share a group if this match were added.
 pub fn Model.broken_by(self, first: Int, second: Int) -> List<(Int, Int)> {
-  linked = Model { links: @links + [(first, second)] }
+  linked = Model { matches: @matches + [ordered(first, second)] }
   @prohibitions.filter(((one, other)) => linked.are_together(one, other))
+}
+
+pub fn Model.matches_of(self, document: Int) -> List<(Int, Int)> {
+  group = @group_of(document)
+  @matches.filter(((one, _)) => group.has(one)).sorted()
 }
 
 pub fn Model.prohibitions_of(self, document: Int) -> List<(Int, Int)> {

@@ -94,6 +94,13 @@ test "a prohibition is lifted once, and from both groups, while its roots are me
   )
 }
 
+test "a listing of matches never has a later one without an earlier one" {
+  race(
+    [:merge(0, 1), :merge(1, 2), :merge(2, 3)],
+    [[:matches_of(3), :matches_of(0)], [:merge(0, 2), :merge(1, 3)], [:merge(3, 4)]],
+  )
+}
+
 type Script = List<Request> where it.size <= 4
 
 test "any three threads agree with the model" (setup: Script, a: Script, b: Script, c: Script) {

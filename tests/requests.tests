@@ -17,6 +17,7 @@ pub type Request =
   | groups
   | chain(Document, Document)
   | lift(Document, Document)
+  | matches_of(Document)
   | prohibitions_of(Document)
 
 pub type Answer =
@@ -59,6 +60,8 @@ fn perform_or_fail(request: Request) -> Answer uses families.Families, families.
       families.lift(first, second)
       :lifted
     }
+    :matches_of(document) =>
+      :pairs(families.matches_of(document).map(pair => (pair.first, pair.second)))
     :prohibitions_of(document) =>
       :pairs(families.prohibitions_of(document).map(pair => (pair.first, pair.second)))
   }
@@ -68,13 +71,18 @@ fn perform_or_fail(request: Request) -> Answer uses families.Families, families.
 pub fn fits(edit model: Model, request: Request, answer: Answer) -> Bool {
   match request {
     :merge(first, second) => {
-      if model.are_together(first, second) { return answer == :merged(:already_together) }
+      if model.are_together(first, second) {
+        if first != second { model.matches.push_unique(ordered(first, second)) }
+        return answer == :merged(:already_together)
+      }
+
       broken = model.broken_by(first, second)
       if not broken.is_empty() {
         return answer is :forbidden(named) and broken.has((named.first, named.second))
       }
 
-      model.links.push((first, second))
+      model.matches.push(ordered(first, second))
+      model.links.push(ordered(first, second))
       answer == :merged(:joined)
     }
     :keep_apart(first, second) => {
@@ -101,6 +109,7 @@ pub fn fits(edit model: Model, request: Request, answer: Answer) -> Bool {
       model.prohibitions.retain(pair => pair != ordered(first, second))
       answer == :lifted
     }
+    :matches_of(document) => answer == :pairs(model.matches_of(document))
     :prohibitions_of(document) => answer == :pairs(model.prohibitions_of(document))
   }
 }
@@ -110,7 +119,7 @@ pub fn fits(edit model: Model, request: Request, answer: Answer) -> Bool {
 pub fn audit() -> List<Request> {
   var requests: List<Request> = [:groups]
   for first in 0..document_count {
-    requests.extend([:group_of(first), :prohibitions_of(first)])
+    requests.extend([:group_of(first), :matches_of(first), :prohibitions_of(first)])
     for second in 0..first {
       requests.extend([:are_together(first, second), :chain(first, second)])
     }

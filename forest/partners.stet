@@ -1,0 +1,30 @@
+// The standing matches of one document. Each match is filed once, with its lower document.
+
+import ./node { Id }
+
+// No partner has this number, since each is higher than its document.
+const vacant: Id = 0
+
+// The higher documents that one is matched with. Most have only a few, which need no allocation.
+pub type Partners { few: [Id; 4] = [vacant; 4], rest: Box<Set<Id>>? = none }
+
+pub fn Partners.new() -> Partners { Partners {} }
+
+pub fn Partners.has(self, partner: Id) -> Bool {
+  partner != vacant and (@few.has(partner) or (@rest is some(rest) and rest.has(partner)))
+}
+
+pub fn Partners.add(edit self, partner: Id) {
+  if @has(partner) { return }
+  if @few.find(vacant) is some(at) {
+    @few[at] = partner
+  } else {
+    var rest = @rest.take() else Box.of(Set<Id>())
+    rest.add(partner)
+    @rest = rest
+  }
+}
+
+pub fn Partners.list(self) -> List<Id> {
+  @few.filter(partner => partner != vacant) + (@rest?.keys() else [])
+}
