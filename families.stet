@@ -8,6 +8,7 @@ import ./forest/forest
 import ./forest/listing
 import ./forest/node { Id, Node }
 import ./forest/prohibitions { Pair }
+import ./forest/stamps { read_whole }
 
 pub const max_documents = 0xffff_ffff
 
@@ -33,6 +34,7 @@ pub Collection is Families {
 
 pub type Link = chains.Link
 pub type Merged = joined | already_together
+pub type Withdrawn = corrections.Withdrawn
 
 // Two documents that were merged, with the lower number first.
 pub data Match { first: Int, second: Int }
@@ -43,6 +45,9 @@ pub data Prohibition { first: Int, second: Int }
 
 // The failure of a prohibition on two documents that are in one group.
 pub data AlreadyTogether { first: Int, second: Int }
+
+// The failure to withdraw a pair that isn't a standing match.
+pub data NotAMatch { first: Int, second: Int }
 
 // The failure to lift a pair that isn't a standing prohibition.
 pub data NotAProhibition { first: Int, second: Int }
@@ -56,6 +61,10 @@ Prohibition is Shown {
 
 AlreadyTogether is Shown {
   fn text(self) -> LogLine { "documents {@first} and {@second} are already in one group" }
+}
+
+NotAMatch is Shown {
+  fn text(self) -> LogLine { "there is no match of documents {@first} and {@second}" }
 }
 
 NotAProhibition is Shown {
@@ -126,6 +135,13 @@ pub fn keep_apart(first: Int, second: Int) fails AlreadyTogether | UnknownDocume
   if not forest.keep_apart(id_of(first), id_of(second)) { fail AlreadyTogether { first, second } }
 }
 
+// Takes back a match. Its group splits in two, unless other standing matches still lead from one
+// document to the other. Other calls wait while it works.
+pub fn withdraw(first: Int, second: Int) -> Withdrawn fails NotAMatch | UnknownDocument
+    uses Families, Nodes {
+  corrections.withdraw(Pair(id_of(first), id_of(second))) else fail NotAMatch { first, second }
+}
+
 // Takes back a prohibition. It merges nothing, so a merge that was refused has to be asked for
 // again.
 pub fn lift(first: Int, second: Int) fails NotAProhibition | UnknownDocument uses Families, Nodes {
@@ -138,25 +154,28 @@ pub fn are_together(first: Int, second: Int) -> Bool fails UnknownDocument uses 
   claim succeeds == (is_known(first) and is_known(second))
   claim if succeeds {
     any forest.are_together(one, other) returned answer {
-      one == first and other == second and answer == result
+      one.document == first and other.document == second and answer == result
     }
   }
 
-  claim never uses Nodes except [forest.are_together]
+  claim never uses Nodes except [Nodes.version, forest.are_together]
 
-  forest.are_together(id_of(first), id_of(second))
+  read_whole(id_of(first), id_of(second), forest.are_together)
 }
 
 // Returns the members of a document's group, in ascending order, as they were at one moment.
 pub fn group_of(document: Int) -> List<Int> fails UnknownDocument uses Families, Nodes {
   claim succeeds == is_known(document)
   claim if succeeds {
-    any listing.group_of(asked) returned members { asked == document and members == result }
+    any listing.group_of(asked) returned members {
+      asked.document == document and members == result
+    }
   }
 
-  claim never uses Nodes except [listing.group_of]
+  claim never uses Nodes except [Nodes.version, listing.group_of]
 
-  listing.group_of(id_of(document))
+  id = id_of(document)
+  read_whole(id, id, (stamp, _) => listing.group_of(stamp))
 }
 
 // Returns all of the groups as they were at one moment, in the order of their lowest members. It
@@ -171,17 +190,19 @@ pub fn groups() -> List<List<Int>> uses Families, Nodes {
   listing.groups(Families.document_count())
 }
 
-// Returns the merges that lead from one document to the other, or none if they're in different
-// groups. Only a merge that returned `:joined` is a link, so a chain never changes.
+// Returns the links that lead from one document to the other, or none if they're in different
+// groups. A link is a match that joined two groups, or that took the place of a withdrawn link.
 pub fn chain(from: Int, to: Int) -> List<Link>? fails UnknownDocument uses Families, Nodes {
   claim succeeds == (is_known(from) and is_known(to))
   claim if succeeds {
-    any chains.chain(start, end) returned links { start == from and end == to and links == result }
+    any chains.chain(start, end) returned links {
+      start.document == from and end.document == to and links == result
+    }
   }
 
-  claim never uses Nodes except [chains.chain]
+  claim never uses Nodes except [Nodes.version, chains.chain]
 
-  chains.chain(id_of(from), id_of(to))
+  read_whole(id_of(from), id_of(to), chains.chain)
 }
 
 // Returns the standing matches in a document's group, in ascending order.

@@ -87,11 +87,70 @@ test "each accepted merge of two documents is one match" with Families = new(5) 
   expect matched_pairs(3).is_empty() and matched_pairs(4).is_empty()
 }
 
+test "withdrawing the only match between two parts splits their group" with Families = new(6) {
+  for at in 0..3 { expect merge(at, at + 1) == :joined }
+  expect keep_apart(0, 3) fails AlreadyTogether { .. }
+  expect withdraw(2, 1) == :split
+  expect groups() == [[0, 1], [2, 3], [4], [5]] and chain(0, 3) is none
+  keep_apart(0, 3)
+  expect merge(1, 2) fails Prohibition { first: 0, second: 3 }
+  expect matched_pairs(3) == [(2, 3)]
+}
+
+test "the first match that bridges the gap replaces a withdrawn link" with Families = new(5) {
+  for at in 0..3 { expect merge(at, at + 1) == :joined }
+  expect merge(3, 0) == :already_together and merge(2, 0) == :already_together
+  expect matched_pairs(3) == [(0, 1), (0, 2), (0, 3), (1, 2), (2, 3)]
+  expect withdraw(1, 2) == :still_together and chain(1, 3) == links_through([1, 0, 2, 3])
+  expect withdraw(0, 2) == :still_together and chain(1, 2) == links_through([1, 0, 3, 2])
+  expect withdraw(0, 3) == :split and groups() == [[0, 1], [2, 3], [4]]
+}
+
+test "a prohibition goes with the document that it names" with Families = new(4) {
+  expect merge(0, 1) == :joined and merge(1, 2) == :joined
+  keep_apart(2, 3)
+  expect merge(0, 3) fails Prohibition { first: 2, second: 3 }
+  expect withdraw(1, 2) == :split
+  expect prohibited_pairs(0).is_empty() and prohibited_pairs(2) == [(2, 3)]
+  expect merge(0, 3) == :joined
+  expect merge(1, 2) fails Prohibition { first: 2, second: 3 }
+}
+
+// Document 3 has the most prohibitions, so it's the one that remembers the refusal.
+test "a refusal isn't held against a group that has lost its cause" with Families = new(6) {
+  expect merge(0, 1) == :joined
+  for (first, second) in [(1, 3), (0, 2), (3, 4), (3, 5)] { keep_apart(first, second) }
+  expect merge(0, 3) fails Prohibition { first: 1, second: 3 }
+  expect withdraw(0, 1) == :split
+  expect merge(0, 3) == :joined
+}
+
+test "only a standing match can be withdrawn, and it can be reported again" with Families = new(4) {
+  expect merge(0, 1) == :joined and merge(1, 2) == :joined
+  expect merge(1, 0) == :already_together and merge(2, 2) == :already_together
+  keep_apart(2, 3)
+  expect merge(3, 0) fails Prohibition { .. }
+  for (first, second) in [(2, 0), (2, 2), (3, 0), (0, 0)] {
+    expect withdraw(first, second) fails NotAMatch(e) and e.first == first and e.second == second
+  }
+
+  expect lift(0, 3) fails NotAProhibition { first: 0, second: 3 }
+  expect withdraw(0, 4) fails UnknownDocument { document: 4 }
+  expect withdraw(0, 1) == :split
+  expect withdraw(0, 1) fails NotAMatch { first: 0, second: 1 }
+  expect merge(0, 1) == :joined
+}
+
 test "a document can have any number of matches" with Families = new(many) {
   set_time_limit(10s)
   for document in reverse 1..many { expect merge(document, 0) == :joined }
   for document in 1..many { expect merge(0, document) == :already_together }
   expect matched_pairs(1) == List.filled_by(many - 1, at => (0, at + 1))
+
+  // One of these was its first match, and the other its last.
+  expect withdraw(0, many - 1) == :split and withdraw(0, 1) == :split
+  expect merge(0, 2) == :already_together
+  expect matched_pairs(0) == List.filled_by(many - 3, at => (0, at + 2))
 }
 
 fn matched_pairs(document: Int) -> List<(Int, Int)> {
@@ -143,6 +202,8 @@ test "a number outside the collection is refused" with Families = new(3) {
   expect chain(0, document) fails UnknownDocument(e) and e.document == document
   expect chain(document, 0) fails UnknownDocument(e) and e.document == document
   expect group_of(document) fails UnknownDocument(e) and e.document == document
+  expect withdraw(0, document) fails UnknownDocument(e) and e.document == document
+  expect withdraw(document, 0) fails UnknownDocument(e) and e.document == document
   expect lift(0, document) fails UnknownDocument(e) and e.document == document
   expect lift(document, 0) fails UnknownDocument(e) and e.document == document
   expect matches_of(document) fails UnknownDocument(e) and e.document == document
@@ -183,6 +244,7 @@ expect new(max_documents) succeeds
 test "each failure says what was wrong" {
   expect "{Prohibition { first: 1, second: 2 }}" == "documents 1 and 2 must stay apart"
   expect "{AlreadyTogether { first: 2, second: 1 }}" == "documents 2 and 1 are already in one group"
+  expect "{NotAMatch { first: 2, second: 1 }}" == "there is no match of documents 2 and 1"
   expect "{NotAProhibition { first: 2, second: 1 }}"
     == "there is no prohibition on documents 2 and 1"
   expect "{UnknownDocument { document: 9 }}" == "there is no document 9"

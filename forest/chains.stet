@@ -2,20 +2,31 @@
 //
 // A group's links form a tree over its members, so there's just one chain between any two. That
 // isn't the forest's own tree, whose edges join roots. But each of those edges records the link
-// that made it, and a record never changes, so a chain is worked out without holding up any merge.
+// that made it, and no merge changes a record, so a chain is worked out without holding one up.
 
 import ../families { Nodes }
 import ./forest
 import ./history { Join, adoption_of, are_joined, group_size, is_history, rank }
 import ./meetings { is_below_meeting, met_at, splits }
 import ./node { Id, MergeRecord, is_record_of }
+import ./prohibitions { Pair }
 import ./search { pointers_fit }
+import ./stamps { Stamp }
 
 // Two documents that a caller merged, in the direction that the chain crosses them.
 pub data Link { from: Int, to: Int }
 
-pub fn chain(from: Id, to: Id) -> List<Link>? {
-  claim (result is none) == (forest.are_together(from, to) returned false)
+// The answer only counts if both stamps are still current afterward.
+pub fn chain(start: Stamp, end: Stamp) -> List<Link>? {
+  spec from = start.document
+  spec to = end.document
+
+  claim every joins: List<Join> {
+    if reads_fit(joins) {
+      (result is none) == (forest.are_together(start, end) returned false)
+    }
+  }
+
   claim every joins: List<Join> {
     if reads_fit(joins) and result is some(links) { leads(links, from, to, joins) }
   }
@@ -33,10 +44,10 @@ pub fn chain(from: Id, to: Id) -> List<Link>? {
 
   claim never uses Nodes except [forest.are_together, Nodes.merge_record]
 
-  if not forest.are_together(from, to) { return none }
+  if not forest.are_together(start, end) { return none }
 
   // `ahead` has links that are known to be further along the chain, with the nearest last.
-  var crossed = List<Link>(), ahead = List<Link>(), at = Int(from)
+  var crossed = List<Link>(), ahead = List<Link>(), at = Int(start.document)
   loop {
     invariant joining_link.calls.size == crossed.size + ahead.size
     invariant every joins: List<Join> {
@@ -52,35 +63,39 @@ pub fn chain(from: Id, to: Id) -> List<Link>? {
       }
     }
 
-    goal = ahead.last()?.from else Int(to)
+    goal = ahead.last()?.from else Int(end.document)
     if at == goal {
       link = ahead.pop() else return crossed
       crossed.push(link)
       at = link.to
     } else {
-      ahead.push(joining_link(at, goal))
+      ahead.push(try joining_link(at, goal))
     }
   }
 }
 
+// Whether a standing match is a link. The caller must hold every lock.
+pub fn is_link(pair: Pair) -> Bool {
+  joining_link(pair.lower, pair.higher) == Link { from: pair.lower, to: pair.higher }
+}
+
 // Returns the link whose merge first put two different members of a group together. That's the
 // last merge on the forest's path between them, so it climbs from both ends, smaller merges first.
-fn joining_link(from: Int, to: Int) -> Link {
+// It returns none if it reaches two roots, which only a rebuild can cause.
+fn joining_link(from: Int, to: Int) -> Link? {
   claim every joins: List<Join> {
     if can_climb(from, to, joins) {
-      result.was_accepted(joins) and splits(joins, from, result.from, result.to, to)
+      result is some(link)
+        and link.was_accepted(joins)
+        and splits(joins, from, link.from, link.to, to)
     }
   }
 
-  // It ends, as each pass reads a record, and it never reaches its panic.
+  // It ends, as each pass reads a record.
   claim before Nodes.merge_record(_) {
     every joins: List<Join> {
       if can_climb(from, to, joins) { Nodes.merge_record.calls.size <= 2 * group_size(joins, from) }
     }
-  }
-
-  claim before found_two_roots() {
-    every joins: List<Join> { not can_climb(from, to, joins) }
   }
 
   var near = from, near_merge = Nodes.merge_record(from)
@@ -101,15 +116,13 @@ fn joining_link(from: Int, to: Int) -> Link {
       if near == far { return Link { from: merge.child_end, to: merge.parent_end } }
       near_merge = Nodes.merge_record(near)
     } else {
-      merge = far_merge else found_two_roots()
+      merge = try far_merge
       far = merge.parent
       if near == far { return Link { from: merge.parent_end, to: merge.child_end } }
       far_merge = Nodes.merge_record(far)
     }
   }
 }
-
-fn found_two_roots() -> never { panic("a group has only one root") }
 
 // Whether the links lead from one document to the other, and each is a merge that was accepted.
 spec fn leads(links: [Link], from: Int, to: Int, joins: [Join]) -> Bool {

@@ -1,6 +1,7 @@
 // Changes groups, while other threads do the same. Each change finds two roots, locks them, and
 // rechecks that they're still roots. If another thread has merged one away, the next try finds a
-// higher root, so there are no more tries than the trees have levels.
+// higher root, so there are no more tries than the trees have levels. It also locks the two
+// documents and rechecks their stamps, and starts again if either group has been rebuilt.
 //
 // `atomic` takes its locks in a fixed order, however the keys are given, so it can't deadlock. The
 // blocks can't share a helper that takes a closure: a block that reaches the nodes through one
@@ -11,13 +12,14 @@ import ./history { Join, are_joined }
 import ./node { Id, MergeRecord }
 import ./prohibitions { Pair }
 import ./search { Roots, pointers_fit, separate_roots }
+import ./stamps { Stamp }
 
 // Returns false if the two were in one group already, and fails with a prohibition that forbids it.
 pub fn merge(first: Id, second: Id) -> Bool {
   // It tries until one try is accepted or refused, and that try's answer is its own.
   claim before try_merge(roots, one, other) {
-    one == first
-      and other == second
+    one.document == first
+      and other.document == second
       and were_found(roots, first, second)
       and not (try_merge returned true or try_merge failed _)
   }
@@ -27,45 +29,52 @@ pub fn merge(first: Id, second: Id) -> Bool {
     result == (try_merge returned true) and (result or were_seen_together(first, second))
   }
 
-  claim never uses Nodes except [separate_roots, try_merge, add_match]
+  claim never uses Nodes except [Nodes.version, separate_roots, try_merge, try_add_match]
 
   if first == second { return false }
-  while separate_roots(first, second) is some(roots) {
-    if try_merge(roots, first, second) { return true }
+  loop {
+    (one, other) = (Stamp(first), Stamp(second))
+    if separate_roots(one, other) is some(roots) {
+      if try_merge(roots, one, other) { return true }
+    } else if try_add_match(one, other) {
+      return false
+    }
   }
-
-  add_match(Pair(first, second))
-  false
 }
 
 // Returns false, and changes nothing, if the two are in one group.
 pub fn keep_apart(first: Id, second: Id) -> Bool {
   claim before try_keep_apart(roots, one, other) {
-    one == first and other == second and were_found(roots, first, second)
+    one.document == first and other.document == second and were_found(roots, first, second)
   }
 
   claim result == (try_keep_apart returned true) and (result or were_seen_together(first, second))
 
-  claim never uses Nodes except [separate_roots, try_keep_apart]
+  claim never uses Nodes except [Nodes.version, separate_roots, try_keep_apart]
 
-  while separate_roots(first, second) is some(roots) {
-    if try_keep_apart(roots, first, second) { return true }
+  loop {
+    (one, other) = (Stamp(first), Stamp(second))
+    if separate_roots(one, other) is some(roots) {
+      if try_keep_apart(roots, one, other) { return true }
+    } else if one.is_current() and other.is_current() {
+      return false
+    }
   }
-
-  false
 }
 
-pub fn are_together(first: Id, second: Id) -> Bool {
+// The answer only counts if both stamps are still current afterward.
+pub fn are_together(first: Stamp, second: Stamp) -> Bool {
   claim if result {
-    were_seen_together(first, second)
+    were_seen_together(first.document, second.document)
   } else {
-    last Roots.are_current(roots) returned true and were_found(roots, first, second)
+    last Roots.are_current(roots) returned true
+      and were_found(roots, first.document, second.document)
   }
 
   claim never uses Nodes except [separate_roots, Roots.are_current]
 
   while separate_roots(first, second) is some(roots) {
-    // A child never becomes a root again. So if each is still a root, then both were when the
+    // No merge makes a child into a root. So if each is still a root, then both were when the
     // search ended, and they needn't be locked together.
     if roots.are_current() { return false }
   }
@@ -86,23 +95,34 @@ spec fn were_seen_together(first: Id, second: Id) -> Bool {
   }
 }
 
-// The next two return false, and change nothing, if either root has been merged away.
-internal fn try_merge(roots: Roots, first: Id, second: Id) -> Bool {
-  atomic Nodes[roots.first, roots.second, first, second] {
-    if not roots.are_current() { return false }
+// The next three return false, and change nothing, if either group has been rebuilt, or either root
+// has been merged away.
+internal fn try_merge(roots: Roots, first: Stamp, second: Stamp) -> Bool {
+  atomic Nodes[roots.first, roots.second, first.document, second.document] {
+    if not (first.is_current() and second.is_current() and roots.are_current()) { return false }
     if find_clash(roots) is some(clash) { fail clash }
-    join(roots, first, second)
-    add_match(Pair(first, second))
+    join(roots, first.document, second.document)
+    add_match(Pair(first.document, second.document))
   }
 
   true
 }
 
-internal fn try_keep_apart(roots: Roots, first: Id, second: Id) -> Bool {
-  atomic Nodes[roots.first, roots.second] {
-    if not roots.are_current() { return false }
-    Nodes.add_prohibitions(roots.first, [Pair(first, second)])
-    Nodes.add_prohibitions(roots.second, [Pair(first, second)])
+internal fn try_add_match(first: Stamp, second: Stamp) -> Bool {
+  atomic Nodes[first.document, second.document] {
+    if not (first.is_current() and second.is_current()) { return false }
+    add_match(Pair(first.document, second.document))
+  }
+
+  true
+}
+
+internal fn try_keep_apart(roots: Roots, first: Stamp, second: Stamp) -> Bool {
+  pair = Pair(first.document, second.document)
+  atomic Nodes[roots.first, roots.second, first.document, second.document] {
+    if not (first.is_current() and second.is_current() and roots.are_current()) { return false }
+    Nodes.add_prohibitions(roots.first, [pair])
+    Nodes.add_prohibitions(roots.second, [pair])
   }
 
   true
@@ -122,13 +142,16 @@ fn find_clash(roots: Roots) -> Pair? {
     (roots.second, roots.first)
   }
 
-  Nodes.known_clash(longer, shorter)
-    else Nodes.find_clash(longer, shorter, Nodes.prohibitions(shorter))
+  if Nodes.known_clash(longer, shorter) is some(clash) and Nodes.has_prohibition(shorter, clash) {
+    return clash
+  }
+
+  Nodes.find_clash(longer, shorter, Nodes.prohibitions(shorter))
 }
 
 // Puts the smaller group under the larger, and both roots must be locked. Prohibitions don't count
 // toward a group's size, as lifting them would then leave a tree that's too deep.
-fn join(roots: Roots, first: Id, second: Id) {
+internal fn join(roots: Roots, first: Id, second: Id) {
   if Nodes.members(roots.first).size < Nodes.members(roots.second).size {
     attach(roots.first, roots.second, first, second)
   } else {

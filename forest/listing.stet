@@ -4,12 +4,16 @@ import ../families { Nodes }
 import ./history { Join, are_joined, group_size, is_history, root_of }
 import ./node { Id }
 import ./rings
+import ./stamps { Stamp }
 
 // Returns the members of a document's group, in ascending order, holding one lock at a time.
 //
 // A merge only changes a ring at its root, and the walk passes just one node that's a root as it's
-// read. So it finds exactly the ring of that moment, whatever is merged before or after.
-pub fn group_of(document: Id) -> List<Int> {
+// read. So it finds exactly the ring of that moment, whatever is merged before or after. The
+// answer only counts if the stamp is still current afterward.
+pub fn group_of(stamp: Stamp) -> List<Int> {
+  spec document = stamp.document
+
   claim every joins: List<Join> {
     if ring_fits(joins) {
       (every other: Int { result.has(other) == are_joined(joins, other, document) })
@@ -17,14 +21,16 @@ pub fn group_of(document: Id) -> List<Int> {
     }
   }
 
-  claim never uses Nodes except [Nodes.next_member]
+  claim never uses Nodes except [Nodes.next_member, Nodes.version]
 
-  var found: List<Int> = [document], at = Nodes.next_member(document)
-  while at != document {
+  var found: List<Int> = [stamp.document], at = Nodes.next_member(stamp.document)
+  while at != stamp.document {
     invariant every joins: List<Join> {
       if ring_fits(joins) { has_walked(joins, found, document, at) }
     }
 
+    // After a split, the walk could be in a ring that never comes back to the start.
+    if found.size.is_power_of_two() and not stamp.is_current() { break }
     found.push(at)
     at = Nodes.next_member(at)
   }

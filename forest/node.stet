@@ -11,10 +11,18 @@ import ./rings
 // A document's number. It's narrow so that more nodes fit in the processor's cache.
 pub type Id = u32
 
-// A group's members form a ring, by `next_member`.
-pub port type Node { next_member: Id, role: Role, partners: Partners = Partners() }
+// How many times a document's group has been rebuilt. It's too wide to come round during a call.
+pub type Version = u64
 
-// A node begins as a root. Once it has become a child, it stays one.
+// A group's members form a ring, by `next_member`.
+pub port type Node {
+  next_member: Id,
+  role: Role,
+  partners: Partners = Partners(),
+  version: Version = 0,
+}
+
+// A node begins as a root. Once it has become a child, it stays one until its group is rebuilt.
 type Role = root(Root) | child(Child)
 
 // Most groups have no prohibitions, so those are kept out of line.
@@ -43,9 +51,12 @@ internal fn Node.toward_root(self, document: Int) -> Id {
   }
 }
 
-// A slow thread may overwrite a better shortcut. That's harmless, as an ancestor stays an ancestor.
-internal fn Node.set_shortcut(edit self, _document: Int, ancestor: Id) {
-  @child().shortcut = ancestor
+internal fn Node.version(self, _document: Int) -> Version { @version }
+
+// A slow thread may overwrite a better shortcut. That's harmless, as an ancestor stays an ancestor
+// for as long as the version is the same.
+internal fn Node.set_shortcut(edit self, _document: Int, version: Version, ancestor: Id) {
+  if @version == version { @child().shortcut = ancestor }
 }
 
 // Returns none for a root.
@@ -60,6 +71,10 @@ internal fn Node.members(self, _root: Int) -> Members {
 }
 
 internal fn Node.add_match(edit self, _lower: Int, higher: Id) { @partners.add(higher) }
+
+internal fn Node.has_match(self, _lower: Int, higher: Id) -> Bool { @partners.has(higher) }
+
+internal fn Node.remove_match(edit self, _lower: Int, higher: Id) { @partners.remove(higher) }
 
 internal fn Node.partners(self, _lower: Int) -> List<Id> { @partners.list() }
 
@@ -120,10 +135,21 @@ pub fn Node.become_child(edit self, _root: Int, record: MergeRecord, after_paren
   @role = :child(Child { shortcut: record.parent, record })
 }
 
+// Makes a document into a group of one, with no prohibitions. Its matches stand.
+internal fn Node.detach(edit self, document: Int) {
+  @next_member = Id(document)
+  @role = :root(Root { size: 1 })
+  @version +%= 1
+}
+
 fn Node.root(self) -> edit Root {
   if edit @role is :root(root) { root } else { panic("a root is rechecked under its lock") }
 }
 
 fn Node.child(self) -> edit Child {
-  if edit @role is :child(child) { child } else { panic("a child never becomes a root again") }
+  if edit @role is :child(child) {
+    child
+  } else {
+    panic("a child stays one until its version changes")
+  }
 }

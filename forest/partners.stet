@@ -25,6 +25,11 @@ pub fn Partners.add(edit self, partner: Id) {
   }
 }
 
+pub fn Partners.remove(edit self, partner: Id) {
+  if @few.find(partner) is some(at) { @few[at] = vacant }
+  if edit @rest is some(rest) { rest.swap_remove(partner) }
+}
+
 pub fn Partners.list(self) -> List<Id> {
   @few.filter(partner => partner != vacant) + (@rest?.keys() else [])
 }

@@ -3,19 +3,27 @@
 import ../families { Nodes }
 import ./forest
 import ./history { Join, are_in_range, is_history }
-import ./node { Id, Members, MergeRecord, Node, is_merge, is_refusal }
+import ./node { Id, Members, MergeRecord, Node, Version, is_merge, is_refusal }
 import ./prohibitions { Pair }
 import ./search { Roots }
+import ./stamps { Stamp }
 
 pub data Plain { nodes: List<Node> }
 
 pub Plain is Nodes {
   fn toward_root(self, at: Int) -> Id { @nodes[at].toward_root(at) }
-  fn set_shortcut(edit self, at: Int, ancestor: Id) { @nodes[at].set_shortcut(at, ancestor) }
+  fn version(self, at: Int) -> Version { @nodes[at].version(at) }
+
+  fn set_shortcut(edit self, at: Int, version: Version, ancestor: Id) {
+    @nodes[at].set_shortcut(at, version, ancestor)
+  }
+
   fn merge_record(self, at: Int) -> MergeRecord? { @nodes[at].merge_record(at) }
   fn next_member(self, at: Int) -> Id { @nodes[at].next_member(at) }
   fn members(self, at: Int) -> Members { @nodes[at].members(at) }
   fn add_match(edit self, at: Int, higher: Id) { @nodes[at].add_match(at, higher) }
+  fn has_match(self, at: Int, higher: Id) -> Bool { @nodes[at].has_match(at, higher) }
+  fn remove_match(edit self, at: Int, higher: Id) { @nodes[at].remove_match(at, higher) }
   fn partners(self, at: Int) -> List<Id> { @nodes[at].partners(at) }
   fn prohibition_count(self, at: Int) -> Int { @nodes[at].prohibition_count(at) }
   fn prohibitions(self, at: Int) -> List<Pair> { @nodes[at].prohibitions(at) }
@@ -28,6 +36,7 @@ pub Plain is Nodes {
     @nodes[at].find_clash(at, other, pairs)
   }
 
+  fn detach(edit self, at: Int) { @nodes[at].detach(at) }
   fn adopt(edit self, at: Int, members: Members) { @nodes[at].adopt(at, members) }
   fn become_child(edit self, at: Int, record: MergeRecord, next: Id) {
     @nodes[at].become_child(at, record, next)
@@ -67,7 +76,7 @@ pub fn Plain.try_merge(edit self, roots: Roots, first: Id, second: Id) -> ProofO
       or is_refusal(was, @nodes, roots.second, roots.first, named)
   }
 
-  has_joined = with Nodes = edit self { forest.try_merge(roots, first, second) }
+  has_joined = with Nodes = edit self { forest.try_merge(roots, Stamp(first), Stamp(second)) }
   if not has_joined { return none }
   is_first_a_root = @nodes[roots.first].merge_record(roots.first) is none
   (child_end, parent_end) = if is_first_a_root { (second, first) } else { (first, second) }

@@ -13,7 +13,8 @@ pub type Prohibitions {
   pub readonly pairs: Set<Pair>,
 
   // The pair that has been found to stand between this group and another, by that group's root.
-  // It saves a search when a refused merge is tried again.
+  // It saves a search when a refused merge is tried again. The other group may have split since,
+  // so it only counts if that group still has the pair too.
   clashes: Map<Id, Pair>,
 }
   claim every _, pair in @clashes { @pairs.has(pair) }

@@ -13,6 +13,7 @@ import ./plain { Plain }
 import ./prohibitions { Pair }
 import ./rings
 import ./search { Roots }
+import ./stamps { Stamp }
 
 // The nodes, and the merges and prohibitions that have been accepted.
 pub type State {
@@ -103,7 +104,7 @@ pub fn State.set_shortcut(edit self, document: Id, upper: Id) {
   claim never panics
   claim @joins == old @joins and @declared == old @declared
 
-  with Nodes = edit @plain { Nodes.set_shortcut(document, upper) }
+  with Nodes = edit @plain { Nodes.set_shortcut(document, Nodes.version(document), upper) }
 }
 
 // The next two return false if a root has been merged away, and their caller then searches again.
@@ -114,7 +115,10 @@ pub fn State.try_keep_apart(edit self, roots: Roots, first: Id, second: Id) -> B
   claim @declared == if result { old @declared + [Pair(first, second)] } else { old @declared }
   claim @joins == old @joins
 
-  is_accepted = with Nodes = edit @plain { forest.try_keep_apart(roots, first, second) }
+  is_accepted = with Nodes = edit @plain {
+    forest.try_keep_apart(roots, Stamp(first), Stamp(second))
+  }
+
   if is_accepted { @declared = proof_only(@declared + [Pair(first, second)]) }
   is_accepted
 }

@@ -2,7 +2,8 @@
 
 import ../families { Nodes }
 import ./history { Join, are_joined, is_above }
-import ./node { Id }
+import ./node { Id, Version }
+import ./stamps { Stamp }
 
 // Two documents' roots, as they were last seen.
 pub data Roots { first: Id, second: Id }
@@ -42,14 +43,14 @@ pub spec fn Roots.stand_for(self, first: Id, second: Id, joins: [Join]) -> Bool 
   @first != @second and are_joined(joins, @first, first) and are_joined(joins, @second, second)
 }
 
-// Returns none if the documents are in one group. That needs no recheck, since groups never split.
-pub fn separate_roots(first: Id, second: Id) -> Roots? {
+// Returns none if the documents are in one group. Either answer needs the stamps to be rechecked.
+pub fn separate_roots(first: Stamp, second: Stamp) -> Roots? {
   claim every joins: List<Join> {
     if pointers_fit(joins) {
       if result is some(roots) {
-        roots.stand_for(first, second, joins)
+        roots.stand_for(first.document, second.document, joins)
       } else {
-        are_joined(joins, first, second)
+        are_joined(joins, first.document, second.document)
       }
     }
   }
@@ -57,7 +58,7 @@ pub fn separate_roots(first: Id, second: Id) -> Roots? {
   claim if result is some(roots) { was_a_root(roots.first) and was_a_root(roots.second) }
 
   // A shortcut never leads to another group, or round in a circle.
-  claim before Nodes.set_shortcut(document, upper) {
+  claim before Nodes.set_shortcut(document, _, upper) {
     every joins: List<Join> {
       if pointers_fit(joins) { is_above(joins, upper, document) }
     }
@@ -65,9 +66,9 @@ pub fn separate_roots(first: Id, second: Id) -> Roots? {
 
   claim never uses Nodes except [Nodes.toward_root, Nodes.set_shortcut]
 
-  (one, other) = climb_in_turn(first, second)
-  one.leave_shortcut()
-  other.leave_shortcut()
+  (one, other) = climb_in_turn(first.document, second.document)
+  one.leave_shortcut(first.version)
+  other.leave_shortcut(second.version)
   if one.at == other.at { none } else { Roots { first: one.at, second: other.at } }
 }
 
@@ -114,6 +115,6 @@ fn Climb.step(edit self) {
   }
 }
 
-fn Climb.leave_shortcut(self) {
-  if @steps > 1 { Nodes.set_shortcut(@start, @at) }
+fn Climb.leave_shortcut(self, version: Version) {
+  if @steps > 1 { Nodes.set_shortcut(@start, version, @at) }
 }

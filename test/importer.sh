@@ -31,6 +31,6 @@ listing=$(stet run src/main.stet)
 echo "It can't get round a prohibition by changing the nodes itself."
 cat >> src/main.stet <<'END'
 
-fn force_merge() { families.Nodes.set_shortcut(2, 1) }
+fn force_merge() { families.Nodes.set_shortcut(2, 0, 1) }
 END
 stet check 2>&1 | grep 'not-listed: `Nodes` is marked `internal`'

@@ -60,3 +60,11 @@ pub fn Model.prohibitions_of(self, document: Int) -> List<(Int, Int)> {
   group = @group_of(document)
   @prohibitions.filter(((one, other)) => group.has(one) or group.has(other)).sorted()
 }
+
+pub fn Model.withdraw(edit self, withdrawn: (Int, Int)) {
+  @matches.retain(pair => pair != withdrawn)
+  @links.retain(pair => pair != withdrawn)
+  linked = Model { matches: @links }
+  bridges = @matches.filter(((one, other)) => not linked.are_together(one, other))
+  if bridges.min() is some(first) { @links.push(first) }
+}

@@ -16,6 +16,7 @@ pub type Request =
   | group_of(Document)
   | groups
   | chain(Document, Document)
+  | withdraw(Document, Document)
   | lift(Document, Document)
   | matches_of(Document)
   | prohibitions_of(Document)
@@ -29,6 +30,8 @@ pub type Answer =
   | group(List<Int>)
   | groups(List<List<Int>>)
   | chain(List<families.Link>?)
+  | withdrawn(families.Withdrawn)
+  | not_a_match(families.NotAMatch)
   | lifted
   | not_a_prohibition(families.NotAProhibition)
   | pairs(List<(Int, Int)>)
@@ -38,6 +41,7 @@ pub fn perform(request: Request) -> Answer {
     match failure {
       families.Prohibition(prohibition) => :forbidden(prohibition)
       families.AlreadyTogether(pair) => :too_late(pair)
+      families.NotAMatch(pair) => :not_a_match(pair)
       families.NotAProhibition(pair) => :not_a_prohibition(pair)
       families.UnknownDocument(_) => panic("every Document exists")
     }
@@ -56,6 +60,7 @@ fn perform_or_fail(request: Request) -> Answer uses families.Families, families.
     :group_of(document) => :group(families.group_of(document))
     :groups => :groups(families.groups())
     :chain(from, to) => :chain(families.chain(from, to))
+    :withdraw(first, second) => :withdrawn(families.withdraw(first, second))
     :lift(first, second) => {
       families.lift(first, second)
       :lifted
@@ -100,6 +105,14 @@ pub fn fits(edit model: Model, request: Request, answer: Answer) -> Bool {
       if not model.are_together(from, to) { return answer is :chain(none) }
       :chain(some(links)) = answer else return false
       model.is_chain(from, to, links.map(link => (link.from, link.to)))
+    }
+    :withdraw(first, second) => {
+      if not model.matches.has(ordered(first, second)) {
+        return answer == :not_a_match(families.NotAMatch { first, second })
+      }
+
+      model.withdraw(ordered(first, second))
+      answer == :withdrawn(if model.are_together(first, second) { :still_together } else { :split })
     }
     :lift(first, second) => {
       if not model.prohibitions.has(ordered(first, second)) {

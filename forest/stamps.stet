@@ -1,0 +1,24 @@
+// Tells a call whether a withdrawal has rebuilt its group while it was reading.
+//
+// Merges undo nothing, so a call can read a group's nodes one lock at a time. A rebuild undoes a
+// lot, but it gives every member a new version. So if a document still has the version that it had
+// when the call began, all that the call has read of that document's group still holds.
+
+import ../families { Nodes }
+import ./node { Id, Version }
+
+// A document, and the version that it had before its group was read.
+pub data Stamp { document: Id, version: Version }
+
+pub fn Stamp.new(document: Id) -> Stamp { Stamp { document, version: Nodes.version(document) } }
+
+pub fn Stamp.is_current(self) -> Bool { Nodes.version(@document) == @version }
+
+// Runs `read` on two documents' groups, and runs it again if either was rebuilt meanwhile. The
+// second try holds every lock, or a run of withdrawals could keep a long read from ever finishing.
+pub fn read_whole<T: Owned>(first: Id, second: Id, read: fn(Stamp, Stamp) -> T) -> T {
+  (one, other) = (Stamp(first), Stamp(second))
+  answer = read(one, other)
+  if one.is_current() and other.is_current() { return answer }
+  atomic Nodes { read(Stamp(first), Stamp(second)) }
+}
