@@ -1,7 +1,7 @@
 // A deep tree gives the right answers, but slowly. So these tests look at the nodes themselves.
 
 import ../families { Families, Nodes }
-import ../tests/requests { Request, document_count, perform }
+import ../tests/requests { Step, document_count, perform, requests_for }
 
 // Counts the merges that `chain` may have to climb, which no shortcut can skip.
 fn depth_of(document: Int) -> Int {
@@ -25,9 +25,9 @@ test "a document goes under a larger group, whichever is named first"
   for document in 0..100 { expect depth_of(document) <= 1 }
 }
 
-test "each level of a tree takes twice the members" (steps: List<Request>) {
+test "each level of a tree takes twice the members" (steps: List<Step>) {
   with Families = families.new(document_count) {
-    for step in steps { _ = perform(step) }
+    for request in requests_for(steps) { _ = perform(request) }
     for group in families.groups() {
       for member in group { expect 1 << depth_of(member) <= group.size }
     }

@@ -4,7 +4,9 @@ import concurrency_check
 import cores
 import families { Families }
 import ./model { Model }
-import ./requests { Request, audit, document_count, fits, perform, perform_and_check }
+import ./requests {
+  Request, Step, audit, document_count, fits, perform, perform_and_check, requests_for,
+}
 
 // Makes the `setup` requests, and then each script's on a thread of its own. Some order of all the
 // calls, one at a time, has to explain every answer and the state that they leave.
@@ -101,8 +103,58 @@ test "a listing of matches never has a later one without an earlier one" {
   )
 }
 
+// The path 0-1-2-3. Its tree has two levels, with 3 under 2 under 0.
+const path: List<Request> = [:merge(0, 1), :merge(2, 3), :merge(1, 2)]
+
+test "of two threads that withdraw one match, one succeeds" {
+  race(path, [[:withdraw(1, 2)], [:withdraw(2, 1)], [:merge(1, 2)]])
+}
+
+test "a match isn't left between two groups that have just split" {
+  race(path, [[:withdraw(1, 2)], [:merge(0, 3)], [:merge(3, 1)]])
+}
+
+test "a merge goes to its own half of a group that splits" {
+  race(path, [[:withdraw(1, 2)], [:merge(3, 4)], [:merge(5, 2)]])
+}
+
+test "a prohibition goes to its own half of a group that splits" {
+  race(path, [[:withdraw(1, 2)], [:keep_apart(3, 4)], [:keep_apart(5, 2)]])
+}
+
+// Document 3 leaves before 5 arrives, but a slow search could follow both to the same root.
+test "documents that were never together at once aren't found together" {
+  (first, second) = each((3, 5), (5, 3))
+  request: Request =
+    each(:are_together(first, second), :chain(first, second), :keep_apart(first, second))
+  race(path + [:merge(4, 5)], [[:withdraw(2, 3), :merge(0, 4)], [request], [request]])
+}
+
+test "a slow search leaves no shortcut into the other half" {
+  race(path, [[:withdraw(1, 2)], [:are_together(3, 4)], [:are_together(4, 3)]])
+}
+
+test "a group's listing has all of a withdrawal or none of it" {
+  race(path, [[:withdraw(1, 2), :merge(3, 4)], [:group_of(0)], [:group_of(3), :groups]])
+}
+
+test "a group stays whole while one of its links is replaced" {
+  race(path + [:merge(3, 0)], [
+    [:withdraw(1, 2)],
+    [:chain(1, 2), :are_together(2, 1)],
+    [:group_of(2), :matches_of(0)],
+  ])
+}
+
 type Script = List<Request> where it.size <= 4
 
 test "any three threads agree with the model" (setup: Script, a: Script, b: Script, c: Script) {
   race(setup, [a, b, c])
+}
+
+type Steps = List<Step> where it.size <= 4
+
+test "so do three that often take decisions back" (setup: Steps, a: Steps, b: Steps, c: Steps) {
+  start = path + [:keep_apart(3, 4)] + requests_for(setup)
+  race(start, [a, b, c].map(steps => requests_for(steps, start)))
 }

@@ -21,6 +21,35 @@ pub type Request =
   | matches_of(Document)
   | prohibitions_of(Document)
 
+// Two documents that are drawn at random are seldom a match or a prohibition. So a step can also
+// take back the pair of an earlier one, or repeat it.
+pub type Step = new(Request) | merge(Document, Document) | take_back(u8) | repeat(u8)
+
+// Turns steps into requests, which follow the `earlier` ones.
+pub fn requests_for(steps: [Step], earlier: [Request] = []) -> List<Request> {
+  var requests = List<Request>()
+  for step in steps {
+    decisions = (earlier + requests).filter(request => request is :merge(_, _) | :keep_apart(_, _))
+    match step {
+      :new(request) => requests.push(request)
+      :merge(first, second) => requests.push(:merge(first, second))
+      :take_back(_) | :repeat(_) if decisions.is_empty() => {}
+      :take_back(choice) => requests.push(opposite_of(decisions[choice % decisions.size]))
+      :repeat(choice) => requests.push(decisions[choice % decisions.size])
+    }
+  }
+
+  requests
+}
+
+fn opposite_of(decision: Request) -> Request {
+  match decision {
+    :merge(first, second) => :withdraw(second, first)
+    :keep_apart(first, second) => :lift(second, first)
+    else => panic("only a merge or a prohibition can be taken back")
+  }
+}
+
 pub type Answer =
   | merged(families.Merged)
   | forbidden(families.Prohibition)
