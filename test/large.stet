@@ -60,11 +60,27 @@ fn check_every_document_is_new() {
   for document in 1..Families.document_count() { join(document, document - 1) }
 }
 
+// Only the collection is large for the small withdrawals, so they have to be quick.
+fn check_withdrawals() {
+  for document in 0..999_999 { join(document, document + 1) }
+  check(families.withdraw(499_999, 500_000) == :split, "a path splits")
+  check(families.group_of(0) == List.filled_by(500_000, at => at), "a split keeps each half whole")
+
+  start = Clock.monotonic()
+  for _ in 0..10_000 {
+    join(2_000_000, 2_000_001)
+    check(families.withdraw(2_000_000, 2_000_001) == :split, "a pair splits")
+  }
+
+  check(Clock.monotonic() - start < 1s, "a withdrawal's time doesn't go with the collection")
+}
+
 // The listings come after the first two checks, since with too few nodes they might never end.
 fn main() {
   with Families = families.new(3_000_000) { check_prohibition_past_a_million() }
   with Families = families.new(20_000_000) { check_every_document_is_new() }
   with Families = families.new(3_000_000) { check_end_of_collection() }
+  with Families = families.new(3_000_000) { check_withdrawals() }
   with Families = families.new(20_000_000) { check_merge_leaves_others_alone() }
   with Families = families.new(20_000_000) { check_group_that_spans_the_collection() }
 }
