@@ -153,11 +153,14 @@ pub fn lift(first: Int, second: Int) fails NotAProhibition | UnknownDocument use
 pub fn are_together(first: Int, second: Int) -> Bool fails UnknownDocument uses Families, Nodes {
   claim succeeds == (is_known(first) and is_known(second))
   claim if succeeds {
-    any forest.are_together(one, other) returned answer {
-      one.document == first and other.document == second and answer == result
-    }
+    last forest.are_together(one, other) returned answer
+      and one.was_taken(first)
+      and other.was_taken(second)
+      and answer == result
+      and (stamps.are_current(one, other) returned true or forest.are_together.calls.size == 2)
   }
 
+  claim before stamps.are_current(_, _) { forest.are_together returned _ }
   claim never uses Nodes except [Nodes.version, forest.are_together]
 
   read_whole(id_of(first), id_of(second), forest.are_together)
@@ -167,11 +170,13 @@ pub fn are_together(first: Int, second: Int) -> Bool fails UnknownDocument uses 
 pub fn group_of(document: Int) -> List<Int> fails UnknownDocument uses Families, Nodes {
   claim succeeds == is_known(document)
   claim if succeeds {
-    any listing.group_of(asked) returned members {
-      asked.document == document and members == result
-    }
+    last listing.group_of(asked) returned members
+      and asked.was_taken(document)
+      and members == result
+      and (stamps.are_current(asked, _) returned true or listing.group_of.calls.size == 2)
   }
 
+  claim before stamps.are_current(_, _) { listing.group_of returned _ }
   claim never uses Nodes except [Nodes.version, listing.group_of]
 
   id = id_of(document)
@@ -195,11 +200,14 @@ pub fn groups() -> List<List<Int>> uses Families, Nodes {
 pub fn chain(from: Int, to: Int) -> List<Link>? fails UnknownDocument uses Families, Nodes {
   claim succeeds == (is_known(from) and is_known(to))
   claim if succeeds {
-    any chains.chain(start, end) returned links {
-      start.document == from and end.document == to and links == result
-    }
+    last chains.chain(start, end) returned links
+      and start.was_taken(from)
+      and end.was_taken(to)
+      and links == result
+      and (stamps.are_current(start, end) returned true or chains.chain.calls.size == 2)
   }
 
+  claim before stamps.are_current(_, _) { chains.chain returned _ }
   claim never uses Nodes except [Nodes.version, chains.chain]
 
   read_whole(id_of(from), id_of(to), chains.chain)

@@ -16,17 +16,21 @@ import ./stamps { Stamp }
 
 // Returns false if the two were in one group already, and fails with a prohibition that forbids it.
 pub fn merge(first: Id, second: Id) -> Bool {
+  claim before separate_roots(one, other) { one.was_taken(first) and other.was_taken(second) }
+
   // It tries until one try is accepted or refused, and that try's answer is its own.
   claim before try_merge(roots, one, other) {
-    one.document == first
-      and other.document == second
-      and were_found(roots, first, second)
-      and not (try_merge returned true or try_merge failed _)
+    last separate_roots(one, other) returned some(found) and found == roots and not has_decided()
+  }
+
+  claim before try_add_match(one, other) {
+    first != second and last separate_roots(one, other) returned none and not has_decided()
   }
 
   claim if fails Pair(named) { try_merge failed named } else { try_merge never failed }
   claim if succeeds {
-    result == (try_merge returned true) and (result or were_seen_together(first, second))
+    result == (try_merge returned true)
+      and (result or first == second or try_add_match returned true)
   }
 
   claim never uses Nodes except [Nodes.version, separate_roots, try_merge, try_add_match]
@@ -42,13 +46,21 @@ pub fn merge(first: Id, second: Id) -> Bool {
   }
 }
 
+spec fn has_decided() -> Bool {
+  try_merge returned true or try_merge failed _ or try_add_match returned true
+}
+
 // Returns false, and changes nothing, if the two are in one group.
 pub fn keep_apart(first: Id, second: Id) -> Bool {
+  claim before separate_roots(one, other) { one.was_taken(first) and other.was_taken(second) }
   claim before try_keep_apart(roots, one, other) {
-    one.document == first and other.document == second and were_found(roots, first, second)
+    last separate_roots(one, other) returned some(found) and found == roots
   }
 
-  claim result == (try_keep_apart returned true) and (result or were_seen_together(first, second))
+  claim result == (try_keep_apart returned true)
+  claim result
+    or (last separate_roots(one, other) returned none
+      and last stamps.are_current(one, other) returned true)
 
   claim never uses Nodes except [Nodes.version, separate_roots, try_keep_apart]
 
@@ -56,7 +68,7 @@ pub fn keep_apart(first: Id, second: Id) -> Bool {
     (one, other) = (Stamp(first), Stamp(second))
     if separate_roots(one, other) is some(roots) {
       if try_keep_apart(roots, one, other) { return true }
-    } else if one.is_current() and other.is_current() {
+    } else if stamps.are_current(one, other) {
       return false
     }
   }
@@ -82,7 +94,6 @@ pub fn are_together(first: Stamp, second: Stamp) -> Bool {
   true
 }
 
-// What `State` in proved.stet asks of the roots that a try is given.
 spec fn were_found(roots: Roots, first: Id, second: Id) -> Bool {
   every joins: List<Join> {
     if pointers_fit(joins) { roots.stand_for(first, second, joins) }
@@ -99,7 +110,7 @@ spec fn were_seen_together(first: Id, second: Id) -> Bool {
 // has been merged away.
 internal fn try_merge(roots: Roots, first: Stamp, second: Stamp) -> Bool {
   atomic Nodes[roots.first, roots.second, first.document, second.document] {
-    if not (first.is_current() and second.is_current() and roots.are_current()) { return false }
+    if not (stamps.are_current(first, second) and roots.are_current()) { return false }
     if find_clash(roots) is some(clash) { fail clash }
     join(roots, first.document, second.document)
     add_match(Pair(first.document, second.document))
@@ -110,7 +121,7 @@ internal fn try_merge(roots: Roots, first: Stamp, second: Stamp) -> Bool {
 
 internal fn try_add_match(first: Stamp, second: Stamp) -> Bool {
   atomic Nodes[first.document, second.document] {
-    if not (first.is_current() and second.is_current()) { return false }
+    if not stamps.are_current(first, second) { return false }
     add_match(Pair(first.document, second.document))
   }
 
@@ -120,7 +131,7 @@ internal fn try_add_match(first: Stamp, second: Stamp) -> Bool {
 internal fn try_keep_apart(roots: Roots, first: Stamp, second: Stamp) -> Bool {
   pair = Pair(first.document, second.document)
   atomic Nodes[roots.first, roots.second, first.document, second.document] {
-    if not (first.is_current() and second.is_current() and roots.are_current()) { return false }
+    if not (stamps.are_current(first, second) and roots.are_current()) { return false }
     Nodes.add_prohibitions(roots.first, [pair])
     Nodes.add_prohibitions(roots.second, [pair])
   }

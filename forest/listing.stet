@@ -15,7 +15,7 @@ pub fn group_of(stamp: Stamp) -> List<Int> {
   spec document = stamp.document
 
   claim every joins: List<Join> {
-    if ring_fits(joins) {
+    if ring_fits(joins, stamp) {
       (every other: Int { result.has(other) == are_joined(joins, other, document) })
         and every at in 1..result.size { result[at - 1] < result[at] }
     }
@@ -26,7 +26,7 @@ pub fn group_of(stamp: Stamp) -> List<Int> {
   var found: List<Int> = [stamp.document], at = Nodes.next_member(stamp.document)
   while at != stamp.document {
     invariant every joins: List<Join> {
-      if ring_fits(joins) { has_walked(joins, found, document, at) }
+      if ring_fits(joins, stamp) { has_walked(joins, found, document, at) }
     }
 
     // After a split, the walk could be in a ring that never comes back to the start.
@@ -39,9 +39,14 @@ pub fn group_of(stamp: Stamp) -> List<Int> {
   found
 }
 
-// Each next member that has been read is the one that these merges leave.
-spec fn ring_fits(joins: [Join]) -> Bool {
-  is_history(joins) and every Nodes.next_member(at) returned next { rings.is_next(joins, next, at) }
+// Each next member that has been read is the one that these merges leave, and the group hasn't been
+// rebuilt.
+spec fn ring_fits(joins: [Join], stamp: Stamp) -> Bool {
+  is_history(joins)
+    and (every Nodes.next_member(at) returned next { rings.is_next(joins, next, at) })
+    and every Nodes.version(at) returned version {
+      at != stamp.document or version == stamp.version
+    }
 }
 
 // Whether `found` has just the members from `start` round to `at`, in that order.

@@ -91,7 +91,6 @@ internal fn Node.prohibitions(self, _root: Int) -> List<Pair> {
 
 internal fn Node.add_prohibitions(edit self, _root: Int, pairs: [Pair]) {
   claim every pair: Pair { @has(pair) == ((old self).has(pair) or pairs.has(pair)) }
-  claim every other: Id { @clash_with(other) == (old self).clash_with(other) }
 
   edit root = @root()
   var prohibitions = root.prohibitions.take() else Box.of(Prohibitions())

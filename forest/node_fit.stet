@@ -8,7 +8,6 @@ pub spec fn Node.fits(self, document: Int, joins: [Join], declared: [Pair]) -> B
     :root(root) => adoption_of(joins, document) is none
       and root.size == size_under(joins, document)
       and @has_its_prohibitions(document, joins, declared)
-      and @has_true_clashes(joins)
     :child(child) =>
       child.record.fits(document, joins) and is_above(joins, child.shortcut, document)
   }
@@ -30,22 +29,43 @@ spec fn Node.has_its_prohibitions(self, root: Int, joins: [Join], declared: [Pai
   }
 }
 
-spec fn Node.has_true_clashes(self, joins: [Join]) -> Bool {
-  every other: Id {
-    if @clash_with(other) is some(pair) { pair.touches(joins, other) }
-  }
-}
-
-spec fn Node.has(self, pair: Pair) -> Bool {
+pub spec fn Node.has(self, pair: Pair) -> Bool {
   @role is :root(root) and root.prohibitions is some(all) and all.pairs.has(pair)
 }
 
-spec fn Node.clash_with(self, other: Id) -> Pair? {
-  if @role is :root(root) and root.prohibitions is some(all) {
-    all.known_clash(other)
-  } else {
-    none
-  }
+// Whether two nodes are the same to the forest. They may differ in their matches and versions, and
+// in the refusals that they remember.
+pub spec fn Node.has_place_of(self, other: Node) -> Bool {
+  @next_member == other.next_member
+    and if @role is :root(_) {
+      other.is_root()
+        and @size() == other.size()
+        and every pair: Pair { @has(pair) == other.has(pair) }
+    } else {
+      identical(@role, other.role)
+    }
+}
+
+pub spec fn have_same_places(was: [Node], now: [Node]) -> Bool {
+  now.size == was.size and every at, node in now { node.has_place_of(was[at]) }
+}
+
+pub spec fn have_same_versions(was: [Node], now: [Node]) -> Bool {
+  now.size == was.size and every at, node in now { node.version == was[at].version }
+}
+
+pub spec fn have_same_matches(was: [Node], now: [Node]) -> Bool {
+  now.size == was.size and every at, node in now { identical(node.partners, was[at].partners) }
+}
+
+pub spec fn have_match(nodes: [Node], pair: Pair) -> Bool {
+  nodes.get(pair.lower) is some(node) and node.partners.has(pair.higher)
+}
+
+pub proof fn unmoved_nodes_fit(was: [Node], now: [Node], joins: [Join], declared: [Pair]) {
+  require have_same_places(was, now) and are_shallow(was, joins)
+  require every at, node in was { node.fits(at, joins, declared) }
+  claim are_shallow(now, joins) and every at, node in now { node.fits(at, joins, declared) }
 }
 
 pub spec fn MergeRecord.fits(self, child: Int, joins: [Join]) -> Bool {

@@ -10,28 +10,7 @@ pub spec fn is_merge(was: [Node], now: [Node], child: Int, parent: Int, join: Jo
     and now[parent].has_adopted(was[parent], was[child])
     and now[child].next_member == was[parent].next_member
     and now[child].is_new_child(parent, join, now[parent].size())
-    and every at, other in now { at == child or at == parent or identical(other, was[at]) }
-}
-
-// Whether `now` is what's left when two roots of `was` share a pair, and one of them remembers it.
-pub spec fn is_refusal(was: [Node], now: [Node], child: Id, parent: Id, named: Pair) -> Bool {
-  now.size == was.size
-    and 0 <= child < was.size
-    and 0 <= parent < was.size
-    and (was[child].has(named) or was[parent].clash_with(child) == named)
-    and was[parent].has(named)
-    and now[parent].has_remembered(was[parent], child, named)
-    and every at, other in now { at == parent or identical(other, was[at]) }
-}
-
-spec fn Node.has_remembered(self, was: Node, child: Int, named: Pair) -> Bool {
-  @role is :root(_)
-    and @size() == was.size()
-    and @next_member == was.next_member
-    and (every pair: Pair { @has(pair) == was.has(pair) })
-    and every other: Id {
-      @clash_with(other) == if other == child { some(named) } else { was.clash_with(other) }
-    }
+    and every at, other in now { at == child or at == parent or other.has_place_of(was[at]) }
 }
 
 spec fn Node.has_adopted(self, parent: Node, child: Node) -> Bool {
@@ -39,8 +18,6 @@ spec fn Node.has_adopted(self, parent: Node, child: Node) -> Bool {
     and child.size() <= parent.size()
     and @next_member == child.next_member
     and (every pair: Pair { @has(pair) == (parent.has(pair) or child.has(pair)) })
-    and (every pair: Pair { not (parent.has(pair) and child.has(pair)) })
-    and every other: Id { @clash_with(other) == parent.clash_with(other) }
 }
 
 spec fn Node.is_new_child(self, parent: Int, join: Join, size: Int) -> Bool {
@@ -75,7 +52,7 @@ pub proof fn merged_nodes_fit(
   prove every at, other in now {
     if at != child and at != parent { other.fits(at, later, declared) }
   } by {
-    other_nodes_still_fit(other, at, joins, join, declared)
+    other_nodes_still_fit(was[at], at, joins, join, declared)
   }
 }
 
@@ -120,12 +97,11 @@ proof fn merged_prohibitions_fit(
 ) {
   spec root = root_of(joins, join.parent_end)
 
-  require parent.has_its_prohibitions(root, joins, declared) and merged.has_true_clashes(joins)
+  require parent.has_its_prohibitions(root, joins, declared)
   require child.has_its_prohibitions(root_of(joins, join.child_end), joins, declared)
   require every pair: Pair { merged.has(pair) == (parent.has(pair) or child.has(pair)) }
 
   claim merged.has_its_prohibitions(root, joins + [join], declared)
-  claim merged.has_true_clashes(joins + [join])
 
   history.a_merge_moves_one_group(joins, join)
 }

@@ -3,7 +3,10 @@
 import ../families { Nodes }
 import ./forest
 import ./history { Join, are_in_range, is_history }
-import ./node { Id, Members, MergeRecord, Node, Version, is_merge, is_refusal }
+import ./node {
+  Id, Members, MergeRecord, Node, Version, have_match, have_same_matches, have_same_places,
+  have_same_versions, is_merge,
+}
 import ./prohibitions { Pair }
 import ./search { Roots }
 import ./stamps { Stamp }
@@ -51,34 +54,61 @@ pub spec fn Plain.fits(self, joins: [Join], declared: [Pair]) -> Bool {
     and every at, node in @nodes { node.fits(at, joins, declared) }
 }
 
-// Runs the real step. Returns the merge that it made, or none if either root had been merged away.
-pub fn Plain.try_merge(edit self, roots: Roots, first: Id, second: Id) -> ProofOnly<Join>?
+pub spec fn Plain.is_current(self, stamp: Stamp) -> Bool {
+  @nodes.get(stamp.document) is some(found) and found.version(stamp.document) == stamp.version
+}
+
+// Whether `now` is what's left when two roots of `was` are joined by a link between two documents.
+pub spec fn is_joining(
+  was: [Node],
+  now: [Node],
+  roots: Roots,
+  first: Id,
+  second: Id,
+  join: Join,
+) -> Bool {
+  (join == Join { child_end: first, parent_end: second }
+      and is_merge(was, now, roots.first, roots.second, join))
+    or (join == Join { child_end: second, parent_end: first }
+      and is_merge(was, now, roots.second, roots.first, join))
+}
+
+// Runs the real step. Returns the merge that it made, or none if a stamp or a root was out of date.
+pub fn Plain.try_merge(edit self, roots: Roots, first: Stamp, second: Stamp) -> ProofOnly<Join>?
     fails Pair {
   spec was = old @nodes
   spec one = was[roots.first]
   spec other = was[roots.second]
+  spec is_current = (old self).is_current(first) and (old self).is_current(second)
 
   proved require roots.first != roots.second and roots.first < was.size and roots.second < was.size
+  proved require first.document != second.document
+  proved require first.document < was.size and second.document < was.size
   proved require not (one.has_shortcut_to(roots.first) or other.has_shortcut_to(roots.second))
   proved require one.size() + other.size() <= Id.max_value()
   claim never panics
-  claim (succeeds and result is none) == not (one.is_root() and other.is_root())
-  claim if succeeds and result is none { identical(@nodes, was) }
+  claim have_same_versions(was, @nodes)
+  claim (succeeds and result is none) == not (is_current and one.is_root() and other.is_root())
   claim if succeeds and result is some(join) {
-    (join == Join { child_end: first, parent_end: second }
-        and is_merge(was, @nodes, roots.first, roots.second, join))
-      or (join == Join { child_end: second, parent_end: first }
-        and is_merge(was, @nodes, roots.second, roots.first, join))
+    is_joining(was, @nodes, roots, first.document, second.document, join)
+      and (every pair: Pair { not (one.has(pair) and other.has(pair)) })
+      and every pair: Pair {
+        have_match(@nodes, pair)
+          == (have_match(was, pair) or pair == Pair(first.document, second.document))
+      }
+  } else {
+    have_same_places(was, @nodes) and have_same_matches(was, @nodes)
   }
 
-  claim if fails Pair(named) {
-    is_refusal(was, @nodes, roots.first, roots.second, named)
-      or is_refusal(was, @nodes, roots.second, roots.first, named)
-  }
+  claim if fails Pair(named) { one.has(named) and other.has(named) }
 
-  has_joined = with Nodes = edit self { forest.try_merge(roots, Stamp(first), Stamp(second)) }
-  if not has_joined { return none }
+  has_joined = with Nodes = edit self { forest.try_merge(roots, first, second) }
+  if has_joined { some(@last_join(roots, first.document, second.document)) } else { none }
+}
+
+// Says which way round two roots have just been joined.
+fn Plain.last_join(self, roots: Roots, first: Id, second: Id) -> ProofOnly<Join> {
   is_first_a_root = @nodes[roots.first].merge_record(roots.first) is none
   (child_end, parent_end) = if is_first_a_root { (second, first) } else { (first, second) }
-  some(proof_only(Join { child_end, parent_end }))
+  proof_only(Join { child_end, parent_end })
 }

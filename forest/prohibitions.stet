@@ -38,6 +38,10 @@ pub spec fn Pair.lies_between(self, first: Int, second: Int, joins: [Join]) -> B
     or (are_joined(joins, @lower, second) and are_joined(joins, @higher, first))
 }
 
+pub spec fn Pair.is_made_by(self, join: Join) -> Bool {
+  @lower == min(join.child_end, join.parent_end) and @higher == max(join.child_end, join.parent_end)
+}
+
 pub fn Prohibitions.new() -> Prohibitions { Prohibitions { pairs: Set(), clashes: Map() } }
 
 pub fn Prohibitions.add_all(edit self, added: [Pair]) {
@@ -50,6 +54,10 @@ pub fn Prohibitions.add_all(edit self, added: [Pair]) {
 }
 
 pub fn Prohibitions.remove(edit self, pair: Pair) {
+  claim every other: Pair {
+    @pairs.has(other) == ((old @pairs).has(other) and other != pair)
+  }
+
   @clashes = Map()
   @pairs.swap_remove(pair)
 }

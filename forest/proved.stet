@@ -2,33 +2,59 @@
 //
 // A thread reaches the nodes in steps: an `atomic` block, or a single operation. Each method here
 // runs one step's real code on real nodes. It may start from any state that the steps can leave,
-// and relies only on facts that no other step can undo. So threads can take turns in any order.
+// and relies only on facts that no other step can undo without changing a version. So threads can
+// take turns in any order.
 
 import ../families { Families, Nodes }
 import ./forest
 import ./history { Join, are_joined, root_of, is_above }
 import ./listing
-import ./node { Id }
+import ./node { Id, have_match, have_same_versions }
 import ./plain { Plain }
 import ./prohibitions { Pair }
 import ./rings
 import ./search { Roots }
 import ./stamps { Stamp }
 
-// The nodes, and the merges and prohibitions that have been accepted.
+// The nodes, and the decisions that stand. `joins` has the matches that are links.
 pub type State {
   plain: Plain,
   joins: ProofOnly<List<Join>> = proof_only([]),
   declared: ProofOnly<List<Pair>> = proof_only([]),
+  matches: ProofOnly<List<Pair>> = proof_only([]),
 }
-  // Two documents that were declared separate never share a group.
+  // Two documents under a standing prohibition never share a group.
   claim every pair in @declared { not are_joined(@joins, pair.lower, pair.higher) }
   // No member or prohibition is ever lost or made up.
   claim @plain.fits(@joins, @declared)
+  // Nor is any match.
+  claim every pair: Pair { have_match(@plain.nodes, pair) == @matches.has(pair) }
+  // Each standing match is inside a group, and groups are only held together by standing matches.
+  claim every pair in @matches { are_joined(@joins, pair.lower, pair.higher) }
+  claim every join in @joins { is_among(join, @matches) }
   // A tree's depth is at most log2 of its members.
   claim node.are_shallow(@plain.nodes, @joins)
 
+spec fn is_among(join: Join, matches: [Pair]) -> Bool {
+  any pair in matches { pair.is_made_by(join) }
+}
+
 spec fn State.has(self, document: Int) -> Bool { 0 <= document < @plain.nodes.size }
+
+spec fn State.are_current(self, first: Stamp, second: Stamp) -> Bool {
+  @plain.is_current(first) and @plain.is_current(second)
+}
+
+// What a search can promise. Its roots only mean something if neither group has been rebuilt.
+spec fn State.could_find(self, roots: Roots, first: Stamp, second: Stamp) -> Bool {
+  @has(first.document)
+    and @has(second.document)
+    and first.document != second.document
+    and @has(roots.first)
+    and @has(roots.second)
+    and roots.first != roots.second
+    and if @are_current(first, second) { roots.stand_for(first.document, second.document, @joins) }
+}
 
 spec fn State.are_roots(self, roots: Roots) -> Bool {
   root_of(@joins, roots.first) == roots.first and root_of(@joins, roots.second) == roots.second
@@ -36,7 +62,7 @@ spec fn State.are_roots(self, roots: Roots) -> Bool {
 
 pub fn State.new(document_count: u32) -> State {
   claim every document in 0..document_count { result.has(document) }
-  claim result.joins.is_empty() and result.declared.is_empty()
+  claim result.joins.is_empty() and result.declared.is_empty() and result.matches.is_empty()
 
   State { plain: Plain { nodes: node.singletons(document_count) } }
 }
@@ -99,34 +125,63 @@ pub fn State.copy_pointers(edit self) -> List<Id> {
   with Nodes = edit @plain { listing.copy_pointers(count) }
 }
 
-pub fn State.set_shortcut(edit self, document: Id, upper: Id) {
-  proved require @has(document) and is_above(@joins, upper, document)
+pub fn State.set_shortcut(edit self, stamp: Stamp, upper: Id) {
+  proved require @has(stamp.document)
+  proved require if @plain.is_current(stamp) { is_above(@joins, upper, stamp.document) }
   claim never panics
-  claim @joins == old @joins and @declared == old @declared
+  claim @joins == old @joins and @declared == old @declared and @matches == old @matches
+  claim have_same_versions(old @plain.nodes, @plain.nodes)
 
-  with Nodes = edit @plain { Nodes.set_shortcut(document, Nodes.version(document), upper) }
+  with Nodes = edit @plain { Nodes.set_shortcut(stamp.document, stamp.version, upper) }
 }
 
-// The next two return false if a root has been merged away, and their caller then searches again.
-pub fn State.try_keep_apart(edit self, roots: Roots, first: Id, second: Id) -> Bool {
-  proved require @has(first) and @has(second) and roots.stand_for(first, second, @joins)
+// The next three return false if a group has been rebuilt or a root has been merged away, and their
+// caller then searches again.
+pub fn State.try_keep_apart(edit self, roots: Roots, first: Stamp, second: Stamp) -> Bool {
+  spec pair = Pair(first.document, second.document)
+
+  proved require @could_find(roots, first, second)
   claim never panics
-  claim result == (old self).are_roots(roots)
-  claim @declared == if result { old @declared + [Pair(first, second)] } else { old @declared }
-  claim @joins == old @joins
+  claim result == ((old self).are_current(first, second) and (old self).are_roots(roots))
+  claim @declared == if result { old @declared + [pair] } else { old @declared }
+  claim @joins == old @joins and @matches == old @matches
+  claim have_same_versions(old @plain.nodes, @plain.nodes)
 
-  is_accepted = with Nodes = edit @plain {
-    forest.try_keep_apart(roots, Stamp(first), Stamp(second))
-  }
-
-  if is_accepted { @declared = proof_only(@declared + [Pair(first, second)]) }
+  is_accepted = with Nodes = edit @plain { forest.try_keep_apart(roots, first, second) }
+  if is_accepted { @declared = proof_only(@declared + [pair]) }
   is_accepted
 }
 
-pub fn State.try_merge(edit self, roots: Roots, first: Id, second: Id) -> Bool fails Pair {
+pub fn State.try_add_match(edit self, first: Stamp, second: Stamp) -> Bool {
+  spec pair = Pair(first.document, second.document)
+
+  proved require @has(first.document)
+    and @has(second.document)
+    and first.document != second.document
+  proved require if @are_current(first, second) {
+    are_joined(@joins, first.document, second.document)
+  }
+
+  claim never panics
+  claim result == (old self).are_current(first, second)
+  claim @matches == if result { old @matches + [pair] } else { old @matches }
+  claim @joins == old @joins and @declared == old @declared
+  claim have_same_versions(old @plain.nodes, @plain.nodes)
+
+  spec was = @plain.nodes
+  is_accepted = with Nodes = edit @plain { forest.try_add_match(first, second) }
+  proof node.unmoved_nodes_fit(was, @plain.nodes, @joins, @declared)
+  if is_accepted { @matches = proof_only(@matches + [pair]) }
+  is_accepted
+}
+
+pub fn State.try_merge(edit self, roots: Roots, one: Stamp, other: Stamp) -> Bool fails Pair {
+  spec first = one.document
+  spec second = other.document
+  spec is_current = (old self).are_current(one, other) and (old self).are_roots(roots)
   spec is_forbidden = any pair in old @declared { pair.lies_between(first, second, old @joins) }
 
-  proved require @has(first) and @has(second) and roots.stand_for(first, second, @joins)
+  proved require @could_find(roots, one, other)
   claim never panics
 
   // A merge is refused just when a prohibition lies between its groups, and it names one.
@@ -134,18 +189,19 @@ pub fn State.try_merge(edit self, roots: Roots, first: Id, second: Id) -> Bool f
     @declared.has(named) and named.lies_between(first, second, @joins)
   }
 
-  claim fails == ((old self).are_roots(roots) and is_forbidden)
-  claim if succeeds { result == (old self).are_roots(roots) }
+  claim fails == (is_current and is_forbidden)
+  claim if succeeds { result == is_current }
 
-  // An accepted merge adds its own link, and any other changes no group or prohibition.
+  // An accepted merge adds its own link and match, and any other changes nothing.
   claim if succeeds and result {
-    @joins == old @joins + [Join { child_end: first, parent_end: second }]
-      or @joins == old @joins + [Join { child_end: second, parent_end: first }]
+    @matches == old @matches + [Pair(first, second)]
+      and (@joins == old @joins + [Join { child_end: first, parent_end: second }]
+        or @joins == old @joins + [Join { child_end: second, parent_end: first }])
   } else {
-    @joins == old @joins
+    @joins == old @joins and @matches == old @matches
   }
 
-  claim @declared == old @declared
+  claim @declared == old @declared and have_same_versions(old @plain.nodes, @plain.nodes)
 
   spec was = @plain.nodes
   proof if @are_roots(roots) {
@@ -155,11 +211,21 @@ pub fn State.try_merge(edit self, roots: Roots, first: Id, second: Id) -> Bool f
     node.shared_prohibitions_lie_between(was, roots.first, roots.second, @joins, @declared)
   }
 
-  join = @plain.try_merge(roots, first, second) else return false
+  made = @plain.try_merge(roots, one, other) catch refusal {
+    proof node.unmoved_nodes_fit(was, @plain.nodes, @joins, @declared)
+    fail refusal
+  }
+
+  join = made else {
+    proof node.unmoved_nodes_fit(was, @plain.nodes, @joins, @declared)
+    return false
+  }
+
   prove root_of(@joins, first) == roots.first and root_of(@joins, second) == roots.second
   proof history.a_merge_moves_one_group(@joins, join)
   proof node.merged_nodes_fit(was, @plain.nodes, @joins, join, @declared)
   proof node.merged_nodes_are_shallow(was, @plain.nodes, @joins, join)
   @joins = proof_only(@joins + [join])
+  @matches = proof_only(@matches + [Pair(first, second)])
   true
 }

@@ -1,7 +1,7 @@
 // Finds roots. A search holds one lock at a time, so what it finds may be out of date at once.
 
 import ../families { Nodes }
-import ./history { Join, are_joined, is_above }
+import ./history { Join, are_joined, is_above, root_of }
 import ./node { Id, Version }
 import ./stamps { Stamp }
 
@@ -11,10 +11,17 @@ pub data Roots { first: Id, second: Id }
 // A walk from a document toward its root.
 type Climb { start: Id, at: Id, steps: Int = 0, is_at_root: Bool = false }
 
-// Each pointer that has been read leads toward its root, as these merges leave it. Other threads
-// can't make that false, since later merges keep a document above those that it was above.
+// Each pointer that has been read leads toward its root, as these merges leave it. Only a rebuild
+// can make that false, since later merges keep a document above those that it was above.
 pub spec fn pointers_fit(joins: [Join]) -> Bool {
   every Nodes.toward_root(document) returned upper { is_at_or_above(joins, upper, document) }
+}
+
+// The same, for just the pointers in one document's group.
+spec fn own_pointers_fit(joins: [Join], member: Int) -> Bool {
+  every Nodes.toward_root(document) returned upper {
+    not are_joined(joins, document, member) or is_at_or_above(joins, upper, document)
+  }
 }
 
 spec fn is_at_or_above(joins: [Join], upper: Int, document: Int) -> Bool {
@@ -25,10 +32,34 @@ spec fn was_a_root(document: Id) -> Bool { Nodes.toward_root(document) returned 
 
 fn is_root(document: Id) -> Bool { Nodes.toward_root(document) == document }
 
+// Each pointer that has been read is as these merges leave it, and none has been made since.
+pub spec fn pointers_are_current(joins: [Join]) -> Bool {
+  every Nodes.toward_root(document) returned upper {
+    are_joined(joins, upper, document)
+      and (upper != document or root_of(joins, document) == document)
+  }
+}
+
 // For callers that hold every lock, so that the root can't be merged away.
 pub fn find_root(document: Id) -> Id {
+  claim every joins: List<Join> {
+    if pointers_are_current(joins) { result == root_of(joins, document) }
+  }
+
+  claim never uses Nodes except [Nodes.toward_root]
+
   var climb = Climb(document)
-  while not climb.is_at_root { climb.step() }
+  while not climb.is_at_root {
+    invariant every joins: List<Join> {
+      if pointers_are_current(joins) {
+        are_joined(joins, climb.at, document)
+          and (not climb.is_at_root or climb.at == root_of(joins, document))
+      }
+    }
+
+    climb.step()
+  }
+
   climb.at
 }
 
@@ -57,11 +88,13 @@ pub fn separate_roots(first: Stamp, second: Stamp) -> Roots? {
 
   claim if result is some(roots) { was_a_root(roots.first) and was_a_root(roots.second) }
 
-  // A shortcut never leads to another group, or round in a circle.
-  claim before Nodes.set_shortcut(document, _, upper) {
-    every joins: List<Join> {
-      if pointers_fit(joins) { is_above(joins, upper, document) }
-    }
+  // A shortcut never leads to another group, or round in a circle, even if the other document's
+  // group has been rebuilt.
+  claim before Nodes.set_shortcut(document, version, upper) {
+    [first, second].any(stamp => stamp.document == document and stamp.version == version)
+      and every joins: List<Join> {
+        if own_pointers_fit(joins, document) { is_above(joins, upper, document) }
+      }
   }
 
   claim never uses Nodes except [Nodes.toward_root, Nodes.set_shortcut]
@@ -77,9 +110,7 @@ pub fn separate_roots(first: Stamp, second: Stamp) -> Roots? {
 fn climb_in_turn(first: Id, second: Id) -> (Climb, Climb) {
   claim result.0.start == first and result.1.start == second
   claim result.0.at == result.1.at or (was_a_root(result.0.at) and was_a_root(result.1.at))
-  claim every joins: List<Join> {
-    if pointers_fit(joins) { result.0.has_risen(joins) and result.1.has_risen(joins) }
-  }
+  claim every joins: List<Join> { result.0.has_risen(joins) and result.1.has_risen(joins) }
 
   var one = Climb(first), other = Climb(second)
   while one.at != other.at and not (one.is_at_root and other.is_at_root) {
@@ -87,9 +118,7 @@ fn climb_in_turn(first: Id, second: Id) -> (Climb, Climb) {
     invariant if other.is_at_root { was_a_root(other.at) }
 
     // Each climb is still in its own group, and above where it began once it has moved.
-    invariant every joins: List<Join> {
-      if pointers_fit(joins) { one.has_risen(joins) and other.has_risen(joins) }
-    }
+    invariant every joins: List<Join> { one.has_risen(joins) and other.has_risen(joins) }
 
     one.step()
     if one.at != other.at { other.step() }
@@ -99,7 +128,9 @@ fn climb_in_turn(first: Id, second: Id) -> (Climb, Climb) {
 }
 
 spec fn Climb.has_risen(self, joins: [Join]) -> Bool {
-  if @steps == 0 { @at == @start } else { @steps > 0 and is_above(joins, @at, @start) }
+  if own_pointers_fit(joins, @start) {
+    if @steps == 0 { @at == @start } else { @steps > 0 and is_above(joins, @at, @start) }
+  }
 }
 
 fn Climb.new(start: Id) -> Climb { Climb { start, at: start } }

@@ -12,13 +12,32 @@ pub data Stamp { document: Id, version: Version }
 
 pub fn Stamp.new(document: Id) -> Stamp { Stamp { document, version: Nodes.version(document) } }
 
-pub fn Stamp.is_current(self) -> Bool { Nodes.version(@document) == @version }
+// Whether a stamp was taken from this document's node.
+pub spec fn Stamp.was_taken(self, asked: Int) -> Bool {
+  @document == asked
+    and any Nodes.version(at) returned version { at == asked and version == @version }
+}
+
+pub fn Stamp.is_current(self) -> Bool {
+  claim last Nodes.version(@document) returned version and result == (version == @version)
+
+  Nodes.version(@document) == @version
+}
+
+pub fn are_current(first: Stamp, second: Stamp) -> Bool {
+  claim result == (Stamp.is_current never returned false)
+  claim if result {
+    Stamp.is_current(first) returned true and Stamp.is_current(second) returned true
+  }
+
+  first.is_current() and second.is_current()
+}
 
 // Runs `read` on two documents' groups, and runs it again if either was rebuilt meanwhile. The
 // second try holds every lock, or a run of withdrawals could keep a long read from ever finishing.
 pub fn read_whole<T: Owned>(first: Id, second: Id, read: fn(Stamp, Stamp) -> T) -> T {
   (one, other) = (Stamp(first), Stamp(second))
   answer = read(one, other)
-  if one.is_current() and other.is_current() { return answer }
+  if are_current(one, other) { return answer }
   atomic Nodes { read(Stamp(first), Stamp(second)) }
 }
