@@ -139,12 +139,29 @@ pub fn keep_apart(first: Int, second: Int) fails AlreadyTogether | UnknownDocume
 // document to the other. Other calls wait while it works.
 pub fn withdraw(first: Int, second: Int) -> Withdrawn fails NotAMatch | UnknownDocument
     uses Families, Nodes {
+  claim (fails UnknownDocument) == not (is_known(first) and is_known(second))
+  claim before corrections.withdraw(pair) { is_pair_of(pair, first, second) }
+  claim if succeeds {
+    last corrections.withdraw returned some(answer) and answer == result
+  }
+
+  claim (fails NotAMatch) == (corrections.withdraw returned none)
+  claim if fails NotAMatch(named) { named.first == first and named.second == second }
+  claim never uses Nodes except [corrections.withdraw]
+
   corrections.withdraw(Pair(id_of(first), id_of(second))) else fail NotAMatch { first, second }
 }
 
 // Takes back a prohibition. It merges nothing, so a merge that was refused has to be asked for
 // again.
 pub fn lift(first: Int, second: Int) fails NotAProhibition | UnknownDocument uses Families, Nodes {
+  claim (fails UnknownDocument) == not (is_known(first) and is_known(second))
+  claim before corrections.lift(pair) { is_pair_of(pair, first, second) }
+  claim succeeds == (corrections.lift returned true)
+  claim (fails NotAProhibition) == (corrections.lift returned false)
+  claim if fails NotAProhibition(named) { named.first == first and named.second == second }
+  claim never uses Nodes except [corrections.lift]
+
   if not corrections.lift(Pair(id_of(first), id_of(second))) {
     fail NotAProhibition { first, second }
   }
@@ -215,6 +232,18 @@ pub fn chain(from: Int, to: Int) -> List<Link>? fails UnknownDocument uses Famil
 
 // Returns the standing matches in a document's group, in ascending order.
 pub fn matches_of(document: Int) -> List<Match> fails UnknownDocument uses Families, Nodes {
+  claim succeeds == is_known(document)
+  claim if succeeds {
+    last corrections.matches_of(asked) returned listed
+      and asked == document
+      and result.size == listed.size
+      and every at, pair in listed {
+        result[at].first == pair.lower and result[at].second == pair.higher
+      }
+  }
+
+  claim never uses Nodes except [corrections.matches_of]
+
   pairs = corrections.matches_of(id_of(document))
   pairs.map(pair => Match { first: pair.lower, second: pair.higher })
 }
@@ -222,11 +251,30 @@ pub fn matches_of(document: Int) -> List<Match> fails UnknownDocument uses Famil
 // Returns the standing prohibitions that name a member of a document's group, in ascending order.
 pub fn prohibitions_of(document: Int) -> List<Prohibition> fails UnknownDocument
     uses Families, Nodes {
+  claim succeeds == is_known(document)
+  claim if succeeds {
+    last corrections.prohibitions_of(asked) returned listed
+      and asked == document
+      and result.size == listed.size
+      and every at, pair in listed {
+        result[at].first == pair.lower and result[at].second == pair.higher
+      }
+  }
+
+  claim never uses Nodes except [corrections.prohibitions_of]
+
   pairs = corrections.prohibitions_of(id_of(document))
   pairs.map(pair => Prohibition { first: pair.lower, second: pair.higher })
 }
 
 spec fn is_known(document: Int) -> Bool { 0 <= document < Families.document_count() }
+
+spec fn is_pair_of(pair: Pair, first: Int, second: Int) -> Bool {
+  is_known(first)
+    and is_known(second)
+    and pair.lower == min(first, second)
+    and pair.higher == max(first, second)
+}
 
 // A port's keys wrap around, so a number that wasn't checked here would reach another document.
 fn id_of(document: Int) -> Id {

@@ -4,10 +4,11 @@
 import ../families { Nodes }
 import ./chains
 import ./forest
+import ./history { Join, are_joined, root_of }
 import ./listing
 import ./node { Id }
 import ./prohibitions { Pair }
-import ./search { Roots, find_root }
+import ./search { Roots, find_root, pointers_are_current }
 import ./stamps { Stamp }
 
 pub type Withdrawn = split | still_together
@@ -57,41 +58,110 @@ fn take_apart(members: [Int], prohibitions: [(Id, Pair)]) {
 
 // No prohibition can be in the way, as the two were in one group.
 fn rejoin(pair: Pair) {
-  roots = Roots { first: find_root(pair.lower), second: find_root(pair.higher) }
+  roots = roots_of(pair)
   if roots.first != roots.second { forest.join(roots, pair.lower, pair.higher) }
 }
 
 // Returns false, and changes nothing, if the pair isn't a standing prohibition.
 pub fn lift(pair: Pair) -> Bool {
-  atomic Nodes {
-    lower_root = find_root(pair.lower)
-    if not Nodes.has_prohibition(lower_root, pair) { return false }
-    higher_root = find_root(pair.higher)
-    Nodes.remove_prohibition(lower_root, pair)
-    Nodes.remove_prohibition(higher_root, pair)
+  claim before lift_from(roots, lifted) {
+    lifted == pair and every joins: List<Join> {
+      if pointers_are_current(joins) { roots.are_of(pair, joins) }
+    }
   }
 
+  claim lift_from.calls.size == 1 and lift_from returned result
+  claim never uses Nodes except [find_root, lift_from]
+
+  atomic Nodes { lift_from(roots_of(pair), pair) }
+}
+
+internal fn lift_from(roots: Roots, pair: Pair) -> Bool {
+  if not Nodes.has_prohibition(roots.first, pair) { return false }
+  Nodes.remove_prohibition(roots.first, pair)
+  Nodes.remove_prohibition(roots.second, pair)
   true
 }
 
+fn roots_of(pair: Pair) -> Roots {
+  Roots { first: find_root(pair.lower), second: find_root(pair.higher) }
+}
+
 pub fn matches_of(document: Id) -> List<Pair> {
+  claim is_in_order(result)
+  claim last listing.group_of(stamp) returned members
+    and stamp.was_taken(document)
+    and every matches: List<Pair> {
+      if partners_fit(matches) {
+        every pair: Pair {
+          result.has(pair) == (matches.has(pair) and members.has(pair.lower))
+        }
+      }
+    }
+
+  claim never uses Nodes except [Nodes.version, listing.group_of, Nodes.partners]
+
   in_order(atomic Nodes { matches_among(listing.group_of(Stamp(document))) })
 }
 
 fn matches_among(members: [Int]) -> List<Pair> {
-  var matches = List<Pair>()
-  for member in members {
-    for higher in Nodes.partners(member) { matches.push(Pair { lower: Id(member), higher }) }
+  claim every matches: List<Pair> {
+    if partners_fit(matches) {
+      every pair: Pair {
+        result.has(pair) == (matches.has(pair) and members.has(pair.lower))
+      }
+    }
   }
 
-  matches
+  var found = List<Pair>()
+  for at, member in members {
+    invariant every matches: List<Pair> {
+      if partners_fit(matches) {
+        every pair: Pair {
+          found.has(pair) == (matches.has(pair) and members[..at].has(pair.lower))
+        }
+      }
+    }
+
+    lower = Id(member)
+    found.append(Nodes.partners(member).map(higher => Pair { lower, higher }))
+  }
+
+  found
+}
+
+// Each list of partners that has been read has just its document's share of these matches.
+spec fn partners_fit(matches: [Pair]) -> Bool {
+  every Nodes.partners(lower) returned partners {
+    every pair: Pair {
+      pair.lower != lower or partners.has(pair.higher) == matches.has(pair)
+    }
+  }
 }
 
 pub fn prohibitions_of(document: Id) -> List<Pair> {
+  claim is_in_order(result)
+  claim last Nodes.prohibitions(root) returned pairs
+    and is_permutation(result, pairs)
+    and every joins: List<Join> {
+      if pointers_are_current(joins) { root == root_of(joins, document) }
+    }
+
+  claim never uses Nodes except [find_root, Nodes.prohibitions]
+
   in_order(atomic Nodes { Nodes.prohibitions(find_root(document)) })
 }
 
 fn in_order(take pairs: List<Pair>) -> List<Pair> {
+  claim is_permutation(result, old pairs) and is_in_order(result)
+
   pairs.sort_by(pair => (pair.lower, pair.higher))
   pairs
+}
+
+spec fn is_in_order(pairs: [Pair]) -> Bool {
+  every at in 1..pairs.size {
+    pairs[at - 1].lower < pairs[at].lower
+      or (pairs[at - 1].lower == pairs[at].lower and pairs[at - 1].higher <= pairs[at].higher)
+  }
 }

@@ -6,6 +6,7 @@
 // take turns in any order.
 
 import ../families { Families, Nodes }
+import ./corrections
 import ./forest
 import ./history { Join, are_joined, root_of, is_above }
 import ./listing
@@ -87,7 +88,7 @@ pub fn start_collection(document_count: Int) -> Size {
   with Families = families.new(document_count) { Families.document_count() }
 }
 
-// The next four only read. The searches, listings and chains are proved for answers like theirs.
+// The next six only read. The searches, listings and chains are proved for answers like theirs.
 pub fn State.toward_root(self, document: Id) -> Id {
   proved require @has(document)
   claim never panics
@@ -114,6 +115,27 @@ pub fn State.merge_record(self, document: Id) -> node.MergeRecord? {
   claim node.is_record_of(result, document, @joins)
 
   @plain.nodes[document].merge_record(document)
+}
+
+pub fn State.partners(self, document: Id) -> List<Id> {
+  proved require @has(document)
+  claim never panics
+  claim every higher: Id {
+    result.has(higher) == @matches.has(Pair { lower: document, higher })
+  }
+
+  @plain.nodes[document].partners(document)
+}
+
+pub fn State.prohibitions(self, root: Id) -> List<Pair> {
+  proved require @has(root) and root_of(@joins, root) == root
+  claim never panics
+  claim result.all_distinct(pair => pair)
+  claim every pair: Pair {
+    result.has(pair) == (@declared.has(pair) and pair.touches(@joins, root))
+  }
+
+  @plain.nodes[root].prohibitions(root)
 }
 
 pub fn State.copy_pointers(edit self) -> List<Id> {
@@ -228,4 +250,22 @@ pub fn State.try_merge(edit self, roots: Roots, one: Stamp, other: Stamp) -> Boo
   @joins = proof_only(@joins + [join])
   @matches = proof_only(@matches + [Pair(first, second)])
   true
+}
+
+pub fn State.lift(edit self, roots: Roots, pair: Pair) -> Bool {
+  proved require @has(pair.lower) and @has(pair.higher) and roots.are_of(pair, @joins)
+  claim never panics
+
+  // Only a standing prohibition is lifted, and nothing else changes.
+  claim result == (old @declared).has(pair)
+  claim every other: Pair {
+    @declared.has(other) == ((old @declared).has(other) and other != pair)
+  }
+
+  claim @joins == old @joins and @matches == old @matches
+  claim have_same_versions(old @plain.nodes, @plain.nodes)
+
+  was_standing = with Nodes = edit @plain { corrections.lift_from(roots, pair) }
+  @declared = proof_only(@declared.filter(other => other != pair))
+  was_standing
 }

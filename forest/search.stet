@@ -3,6 +3,7 @@
 import ../families { Nodes }
 import ./history { Join, are_joined, is_above, root_of }
 import ./node { Id, Version }
+import ./prohibitions { Pair }
 import ./stamps { Stamp }
 
 // Two documents' roots, as they were last seen.
@@ -72,6 +73,10 @@ pub fn Roots.are_current(self) -> Bool {
 // All that a thread can know of the roots that it found, once other threads have had a turn.
 pub spec fn Roots.stand_for(self, first: Id, second: Id, joins: [Join]) -> Bool {
   @first != @second and are_joined(joins, @first, first) and are_joined(joins, @second, second)
+}
+
+pub spec fn Roots.are_of(self, pair: Pair, joins: [Join]) -> Bool {
+  @first == root_of(joins, pair.lower) and @second == root_of(joins, pair.higher)
 }
 
 // Returns none if the documents are in one group. Either answer needs the stamps to be rechecked.
