@@ -13,24 +13,76 @@ import ./stamps { Stamp }
 
 pub type Withdrawn = split | still_together
 
+// What a group is rebuilt from, once one of its links has been withdrawn.
+internal data Remains {
+  members: List<Int>,
+  links: List<Pair>,
+  matches: List<Pair>,
+
+  // Each one is with the member that it names.
+  prohibitions: List<(Id, Pair)>,
+}
+
+// Whether these are the remains of a withdrawn link's group. `matches` no longer has that link.
+internal spec fn Remains.fit(
+  self,
+  withdrawn: Pair,
+  joins: [Join],
+  declared: [Pair],
+  matches: [Pair],
+) -> Bool {
+  (every document: Int {
+    @members.has(document) == are_joined(joins, document, withdrawn.lower)
+  })
+    and @members.all_distinct(member => member)
+    and (every link in @links {
+      link != withdrawn and @members.has(link.lower) and link.is_link(joins)
+    })
+    and (every pair: Pair {
+      @matches.has(pair) == (matches.has(pair) and @members.has(pair.lower))
+    })
+    and are_filed(@prohibitions, withdrawn.lower, joins, declared)
+}
+
+// Whether each prohibition that touches a group is listed, with the member that it names.
+internal spec fn are_filed(
+  filed: [(Id, Pair)],
+  member: Int,
+  joins: [Join],
+  declared: [Pair],
+) -> Bool {
+  (every entry in filed {
+    declared.has(entry.1)
+      and (entry.0 == entry.1.lower or entry.0 == entry.1.higher)
+      and are_joined(joins, entry.0, member)
+  })
+    and every pair in declared {
+      if pair.touches(joins, member) {
+        any entry in filed { entry.1 == pair }
+      }
+    }
+}
+
 // Returns none, and changes nothing, if the pair isn't a standing match.
 pub fn withdraw(pair: Pair) -> Withdrawn? {
   atomic Nodes {
     if not Nodes.has_match(pair.lower, pair.higher) { return none }
     Nodes.remove_match(pair.lower, pair.higher)
     if not chains.is_link(pair) { return :still_together }
-    rebuild_without(pair)
-    if find_root(pair.lower) == find_root(pair.higher) { :still_together } else { :split }
+    rebuild(remains_without(pair))
+    roots = roots_of(pair)
+    if roots.first == roots.second { :still_together } else { :split }
   }
 }
 
-// A forest can't undo a merge, so this takes a group apart and joins it up again. Its other links
-// go first, so that they all stay links. The first match that bridges the gap then closes it.
-fn rebuild_without(withdrawn: Pair) {
+fn remains_without(withdrawn: Pair) -> Remains {
   members = listing.group_of(Stamp(withdrawn.lower))
-  links = links_among(members).filter(link => link != withdrawn)
-  take_apart(members, prohibitions_by_member(find_root(withdrawn.lower)))
-  for pair in links + in_order(matches_among(members)) { rejoin(pair) }
+  Remains {
+    members,
+    links: links_among(members).filter(link => link != withdrawn),
+    matches: in_order(matches_among(members)),
+    prohibitions: prohibitions_by_member(find_root(withdrawn.lower)),
+  }
 }
 
 fn links_among(members: [Int]) -> List<Pair> {
@@ -44,15 +96,25 @@ fn links_among(members: [Int]) -> List<Pair> {
   links
 }
 
-// Returns each of a group's prohibitions, with the member that it names.
 fn prohibitions_by_member(root: Id) -> List<(Id, Pair)> {
   Nodes.prohibitions(root).map(pair => {
     (if find_root(pair.lower) == root { pair.lower } else { pair.higher }, pair)
   })
 }
 
-fn take_apart(members: [Int], prohibitions: [(Id, Pair)]) {
+// A forest can't undo a merge, so this takes a group apart and joins it up again. Its other links
+// go first, so that they all stay links. The first match that bridges the gap then closes it.
+fn rebuild(remains: Remains) {
+  detach_all(remains.members)
+  file_all(remains.prohibitions)
+  for pair in remains.links + remains.matches { rejoin(pair) }
+}
+
+internal fn detach_all(members: [Int]) {
   for member in members { Nodes.detach(member) }
+}
+
+internal fn file_all(prohibitions: [(Id, Pair)]) {
   for (member, pair) in prohibitions { Nodes.add_prohibitions(member, [pair]) }
 }
 

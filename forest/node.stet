@@ -1,8 +1,9 @@
 // One document's place in the forest. Nodes are locked one by one, and a root's lock stands for its
 // whole group.
 
-part node_depth, node_fit, node_merge
+part node_depth, node_fit, node_merge, node_rebuild
 
+import ./dissolving { is_rebuild, is_unmoved }
 import ./history { Join, adoption_of, are_joined, is_above, is_history, root_of, size_under }
 import ./partners { Partners }
 import ./prohibitions { Pair, Prohibitions }

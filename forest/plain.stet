@@ -1,13 +1,17 @@
 // The real nodes in a plain list, with no locks. Proofs can follow what calls do to these.
 
+part plain_rebuild
+
 import ../families { Nodes }
+import ./corrections { Remains }
+import ./dissolving { is_rebuild, without }
 import ./forest
-import ./history { Join, are_in_range, is_history }
+import ./history { Join, are_in_range, are_joined, is_history, root_of }
 import ./node {
   Id, Members, MergeRecord, Node, Version, have_match, have_same_matches, have_same_places,
   have_same_versions, is_merge,
 }
-import ./prohibitions { Pair }
+import ./prohibitions { Pair, is_among }
 import ./search { Roots }
 import ./stamps { Stamp }
 

@@ -42,6 +42,16 @@ pub spec fn Pair.is_made_by(self, join: Join) -> Bool {
   @lower == min(join.child_end, join.parent_end) and @higher == max(join.child_end, join.parent_end)
 }
 
+pub spec fn is_among(join: Join, pairs: [Pair]) -> Bool {
+  any pair in pairs { pair.is_made_by(join) }
+}
+
+pub spec fn Pair.is_link(self, joins: [Join]) -> Bool {
+  @lower <= @higher
+    and (joins.has(Join { child_end: @lower, parent_end: @higher })
+      or joins.has(Join { child_end: @higher, parent_end: @lower }))
+}
+
 pub fn Prohibitions.new() -> Prohibitions { Prohibitions { pairs: Set(), clashes: Map() } }
 
 pub fn Prohibitions.add_all(edit self, added: [Pair]) {

@@ -5,14 +5,17 @@
 // and relies only on facts that no other step can undo without changing a version. So threads can
 // take turns in any order.
 
+part proved_withdrawal
+
 import ../families { Families, Nodes }
-import ./corrections
+import ./corrections { Remains }
+import ./dissolving { is_rebuild }
 import ./forest
 import ./history { Join, are_joined, root_of, is_above }
 import ./listing
 import ./node { Id, have_match, have_same_versions }
 import ./plain { Plain }
-import ./prohibitions { Pair }
+import ./prohibitions { Pair, is_among }
 import ./rings
 import ./search { Roots }
 import ./stamps { Stamp }
@@ -31,14 +34,12 @@ pub type State {
   // Nor is any match.
   claim every pair: Pair { have_match(@plain.nodes, pair) == @matches.has(pair) }
   // Each standing match is inside a group, and groups are only held together by standing matches.
-  claim every pair in @matches { are_joined(@joins, pair.lower, pair.higher) }
+  claim every pair in @matches {
+    pair.lower < pair.higher and are_joined(@joins, pair.lower, pair.higher)
+  }
   claim every join in @joins { is_among(join, @matches) }
   // A tree's depth is at most log2 of its members.
   claim node.are_shallow(@plain.nodes, @joins)
-
-spec fn is_among(join: Join, matches: [Pair]) -> Bool {
-  any pair in matches { pair.is_made_by(join) }
-}
 
 spec fn State.has(self, document: Int) -> Bool { 0 <= document < @plain.nodes.size }
 

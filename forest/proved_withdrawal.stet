@@ -1,0 +1,78 @@
+// The rules still hold after a withdrawal.
+
+part of proved
+
+pub fn State.has_match(self, pair: Pair) -> Bool {
+  proved require @has(pair.lower)
+  claim never panics
+  claim result == @matches.has(pair)
+
+  @plain.nodes[pair.lower].has_match(pair.lower, pair.higher)
+}
+
+// Withdraws a match that isn't a link.
+pub fn State.withdraw_spare(edit self, pair: Pair) {
+  proved require @matches.has(pair) and not pair.is_link(@joins)
+  claim never panics
+  claim every other: Pair {
+    @matches.has(other) == ((old @matches).has(other) and other != pair)
+  }
+
+  claim @joins == old @joins and @declared == old @declared
+  claim have_same_versions(old @plain.nodes, @plain.nodes)
+
+  @plain.remove_match_of(pair, @joins, @declared)
+  @matches = proof_only(@matches.filter(other => other != pair))
+}
+
+pub fn State.withdraw_link(edit self, pair: Pair, remains: Remains) {
+  spec was = old @joins
+  spec standing = (old @matches).filter(other => other != pair)
+
+  proved require @matches.has(pair) and remains.fit(pair, @joins, @declared, standing)
+  claim never panics
+  claim every other: Pair {
+    @matches.has(other) == ((old @matches).has(other) and other != pair)
+  }
+
+  claim @declared == old @declared
+
+  // Every member gets a new version, and nobody else is moved.
+  claim is_rebuild(was, @joins, remains.members) and @plain.nodes.size == old @plain.nodes.size
+  claim every at, now in @plain.nodes {
+    now.version(at)
+      == (old @plain.nodes)[at].version(at) +% if remains.members.has(at) { 1 } else { 0 }
+  }
+
+  @plain.remove_match_of(pair, @joins, @declared)
+  proof history.merged_documents_are_joined(was)
+  prove every member in remains.members { @has(member) } by {
+    history.groups_stay_in_range(was, @plain.nodes.size, member)
+  }
+
+  left = @plain.dissolve(pair, remains, @joins, @declared, proof_only(standing))
+  pairs = remains.links + remains.matches
+  prove every each in pairs {
+    standing.has(each) and remains.members.has(each.lower) and remains.members.has(each.higher)
+  }
+
+  now = @plain.rejoin_all(pairs, remains.members, @joins, left, @declared)
+  prove every join in left { is_among(join, standing) }
+  prove every join in now { is_among(join, standing) }
+  prove every other in @declared { not are_joined(now, other.lower, other.higher) } by {
+    if not remains.members.has(other.higher) {
+      dissolving.a_rebuild_leaves_other_groups(was, now, remains.members, other.higher, other.lower)
+    } else {
+      dissolving.a_rebuild_leaves_other_groups(was, now, remains.members, other.lower, other.higher)
+    }
+  }
+
+  prove every other in standing { are_joined(now, other.lower, other.higher) } by {
+    if not remains.members.has(other.lower) {
+      dissolving.a_rebuild_leaves_other_groups(was, now, remains.members, other.lower, other.higher)
+    }
+  }
+
+  @joins = now
+  @matches = proof_only(standing)
+}
