@@ -76,6 +76,12 @@ pub fn chain(start: Stamp, end: Stamp) -> List<Link>? {
 
 // Whether a standing match is a link. The caller must hold every lock.
 pub fn is_link(pair: Pair) -> Bool {
+  claim every joins: List<Join> {
+    if pair.lower < pair.higher and can_climb(pair.lower, pair.higher, joins) {
+      result == pair.is_link(joins)
+    }
+  }
+
   joining_link(pair.lower, pair.higher) == Link { from: pair.lower, to: pair.higher }
 }
 

@@ -4,8 +4,9 @@
 import ../families { Nodes }
 import ./chains
 import ./forest
-import ./history { Join, are_joined, root_of }
+import ./history { Join, adoption_of, are_joined, is_history, root_of }
 import ./listing
+import ./meetings
 import ./node { Id }
 import ./prohibitions { Pair }
 import ./search { Roots, find_root, pointers_are_current }
@@ -65,6 +66,32 @@ internal spec fn are_filed(
 
 // Returns none, and changes nothing, if the pair isn't a standing match.
 pub fn withdraw(pair: Pair) -> Withdrawn? {
+  claim before Nodes.has_match(lower, higher) { lower == pair.lower and higher == pair.higher }
+  claim (result is not none) == (Nodes.has_match returned true)
+  claim before Nodes.remove_match(lower, higher) {
+    lower == pair.lower and higher == pair.higher and Nodes.has_match returned true
+  }
+
+  claim if result is not none {
+    Nodes.remove_match called and chains.is_link(pair) returned _
+  }
+
+  // It rebuilds the group just when the match was a link, and answers by what that leaves.
+  claim before remains_without(withdrawn) { withdrawn == pair and Nodes.remove_match returned _ }
+  claim before rebuild(remains) { last remains_without returned remains }
+  claim rebuild.calls.size == if chains.is_link(pair) returned true { 1 } else { 0 }
+  claim (result is some(:split))
+    == (rebuild called and last roots_of(pair) returned roots and roots.first != roots.second)
+  claim after rebuild(_) returned _ { roots_of(pair) called }
+  claim never uses Nodes except [
+    Nodes.has_match,
+    Nodes.remove_match,
+    chains.is_link,
+    remains_without,
+    rebuild,
+    roots_of,
+  ]
+
   atomic Nodes {
     if not Nodes.has_match(pair.lower, pair.higher) { return none }
     Nodes.remove_match(pair.lower, pair.higher)
@@ -76,6 +103,20 @@ pub fn withdraw(pair: Pair) -> Withdrawn? {
 }
 
 fn remains_without(withdrawn: Pair) -> Remains {
+  claim every joins: List<Join> {
+    every declared: List<Pair> {
+      every matches: List<Pair> {
+        if reads_fit(joins, declared)
+            and partners_fit(matches)
+            and withdrawn.lower <= withdrawn.higher {
+          result.fit(withdrawn, joins, declared, matches)
+        }
+      }
+    }
+  }
+
+  claim is_in_order(result.matches)
+
   members = listing.group_of(Stamp(withdrawn.lower))
   Remains {
     members,
@@ -86,9 +127,25 @@ fn remains_without(withdrawn: Pair) -> Remains {
 }
 
 fn links_among(members: [Int]) -> List<Pair> {
+  claim every joins: List<Join> {
+    if records_are_current(joins) { are_links_among(result, members, joins) }
+  }
+
   var links = List<Pair>()
   for member in members {
+    invariant every joins: List<Join> {
+      if records_are_current(joins) { are_links_among(links, members, joins) }
+    }
+
     if Nodes.merge_record(member) is some(record) {
+      prove every joins: List<Join> {
+        if records_are_current(joins) {
+          are_links_among([Pair(record.child_end, record.parent_end)], members, joins)
+        }
+      } by {
+        meetings.ends_met_their_roots_first(joins, member)
+      }
+
       links.push(Pair(record.child_end, record.parent_end))
     }
   }
@@ -96,15 +153,79 @@ fn links_among(members: [Int]) -> List<Pair> {
   links
 }
 
+spec fn are_links_among(links: [Pair], members: [Int], joins: [Join]) -> Bool {
+  every link in links {
+    link.is_link(joins) and any member in members { are_joined(joins, link.lower, member) }
+  }
+}
+
 fn prohibitions_by_member(root: Id) -> List<(Id, Pair)> {
-  Nodes.prohibitions(root).map(pair => {
-    (if find_root(pair.lower) == root { pair.lower } else { pair.higher }, pair)
-  })
+  claim every joins: List<Join> {
+    every declared: List<Pair> {
+      if pointers_are_current(joins)
+          and prohibitions_fit(joins, declared)
+          and root == root_of(joins, root) {
+        are_filed(result, root, joins, declared)
+      }
+    }
+  }
+
+  pairs = Nodes.prohibitions(root)
+  var filed = List<(Id, Pair)>()
+  for done, pair in pairs {
+    invariant filed.size == done and every at, entry in filed { entry.1 == pairs[at] }
+    invariant every joins: List<Join> {
+      if pointers_are_current(joins) {
+        every entry in filed {
+          entry.0
+            == if root_of(joins, entry.1.lower) == root { entry.1.lower } else { entry.1.higher }
+        }
+      }
+    }
+
+    filed.push((if find_root(pair.lower) == root { pair.lower } else { pair.higher }, pair))
+  }
+
+  filed
+}
+
+// Nothing has changed since the first read, and each answer is the one that proved.stet gives.
+spec fn reads_fit(joins: [Join], declared: [Pair]) -> Bool {
+  pointers_are_current(joins)
+    and records_are_current(joins)
+    and prohibitions_fit(joins, declared)
+    and every Stamp.new(_) returned stamp { listing.ring_fits(joins, stamp) }
+}
+
+spec fn records_are_current(joins: [Join]) -> Bool {
+  is_history(joins)
+    and every Nodes.merge_record(at) returned record {
+      if record is some(found) { found.fits(at, joins) } else { adoption_of(joins, at) is none }
+    }
+}
+
+spec fn prohibitions_fit(joins: [Join], declared: [Pair]) -> Bool {
+  every Nodes.prohibitions(root) returned pairs {
+    every pair: Pair {
+      pairs.has(pair) == (declared.has(pair) and pair.touches(joins, root))
+    }
+  }
 }
 
 // A forest can't undo a merge, so this takes a group apart and joins it up again. Its other links
 // go first, so that they all stay links. The first match that bridges the gap then closes it.
 fn rebuild(remains: Remains) {
+  spec pairs = remains.links + remains.matches
+
+  // It has the stages that plain_rebuild.stet is about, in the same order.
+  claim before file_all(_) { detach_all(remains.members) returned _ }
+  claim before rejoin(_) { file_all(remains.prohibitions) returned _ }
+  claim detach_all.calls.size == 1 and detach_all(remains.members) called
+  claim file_all.calls.size == 1 and file_all(remains.prohibitions) called
+  claim before rejoin(pair) { pairs.get(rejoin.calls.size) == pair }
+  claim rejoin.calls.size == pairs.size
+  claim never uses Nodes except [detach_all, file_all, rejoin]
+
   detach_all(remains.members)
   file_all(remains.prohibitions)
   for pair in remains.links + remains.matches { rejoin(pair) }
@@ -120,6 +241,14 @@ internal fn file_all(prohibitions: [(Id, Pair)]) {
 
 // No prohibition can be in the way, as the two were in one group.
 fn rejoin(pair: Pair) {
+  claim before forest.join(roots, first, second) {
+    last roots_of(pair) returned roots and first == pair.lower and second == pair.higher
+  }
+
+  claim last roots_of(pair) returned roots
+    and forest.join.calls.size == if roots.first == roots.second { 0 } else { 1 }
+  claim never uses Nodes except [roots_of, forest.join]
+
   roots = roots_of(pair)
   if roots.first != roots.second { forest.join(roots, pair.lower, pair.higher) }
 }
@@ -146,6 +275,10 @@ internal fn lift_from(roots: Roots, pair: Pair) -> Bool {
 }
 
 fn roots_of(pair: Pair) -> Roots {
+  claim every joins: List<Join> {
+    if pointers_are_current(joins) { result.are_of(pair, joins) }
+  }
+
   Roots { first: find_root(pair.lower), second: find_root(pair.higher) }
 }
 

@@ -41,7 +41,7 @@ pub fn group_of(stamp: Stamp) -> List<Int> {
 
 // Each next member that has been read is the one that these merges leave, and the group hasn't been
 // rebuilt.
-spec fn ring_fits(joins: [Join], stamp: Stamp) -> Bool {
+pub spec fn ring_fits(joins: [Join], stamp: Stamp) -> Bool {
   is_history(joins)
     and (every Nodes.next_member(at) returned next { rings.is_next(joins, next, at) })
     and every Nodes.version(at) returned version {

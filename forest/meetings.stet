@@ -127,3 +127,29 @@ pub spec fn splits(joins: [Join], from: Int, near_end: Int, far_end: Int, to: In
     and are_joined(joins, far_end, to)
     and met_at(joins, from, near_end) + met_at(joins, far_end, to) <= met_at(joins, from, to)
 }
+
+pub spec fn are_linked(joins: [Join], first: Int, second: Int) -> Bool {
+  joins.has(Join { child_end: first, parent_end: second })
+    or joins.has(Join { child_end: second, parent_end: first })
+}
+
+// The chain between the two ends of a link is just that link.
+pub proof fn only_a_link_splits_its_ends(
+  joins: [Join],
+  from: Int,
+  near_end: Int,
+  far_end: Int,
+  to: Int,
+) {
+  require is_history(joins) and splits(joins, from, near_end, far_end, to)
+  require are_linked(joins, from, to) and are_linked(joins, near_end, far_end)
+
+  about splits(joins, from, near_end, far_end, to)
+  claim near_end == from and far_end == to
+
+  history.merged_documents_are_joined(joins)
+  history.merged_documents_are_joined(earlier(joins))
+  if are_joined(earlier(joins), from, to) {
+    only_a_link_splits_its_ends(earlier(joins), from, near_end, far_end, to)
+  }
+}

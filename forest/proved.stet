@@ -114,6 +114,7 @@ pub fn State.merge_record(self, document: Id) -> node.MergeRecord? {
   proved require @has(document)
   claim never panics
   claim node.is_record_of(result, document, @joins)
+  claim (result is none) == (history.adoption_of(@joins, document) is none)
 
   @plain.nodes[document].merge_record(document)
 }
