@@ -1,0 +1,205 @@
+// A forest can't undo a merge. So when a link is withdrawn, its group is taken apart and joined up
+// again. The caller holds every lock throughout.
+
+part of corrections
+
+// What a group is rebuilt from, once one of its links has been withdrawn.
+internal data Remains {
+  members: List<Int>,
+  links: List<Pair>,
+  matches: List<Pair>,
+
+  // Each one is with the member that it names.
+  prohibitions: List<(Id, Pair)>,
+}
+
+// The group's other links go first, so that they all stay links. The first match that bridges the
+// gap then closes it.
+fn rebuild(remains: Remains) {
+  spec pairs = remains.links + remains.matches
+
+  // It has the stages that plain_rebuild.stet is about, in the same order.
+  claim before file_all(_) { detach_all(remains.members) returned _ }
+  claim before rejoin(_) { file_all(remains.prohibitions) returned _ }
+  claim detach_all.calls.size == 1 and detach_all(remains.members) called
+  claim file_all.calls.size == 1 and file_all(remains.prohibitions) called
+  claim before rejoin(pair) { pairs.get(rejoin.calls.size) == pair }
+  claim rejoin.calls.size == pairs.size
+  claim never uses Nodes except [detach_all, file_all, rejoin]
+
+  detach_all(remains.members)
+  file_all(remains.prohibitions)
+  for pair in remains.links + remains.matches { rejoin(pair) }
+}
+
+internal fn detach_all(members: [Int]) {
+  for member in members { Nodes.detach(member) }
+}
+
+internal fn file_all(prohibitions: [(Id, Pair)]) {
+  for (member, pair) in prohibitions { Nodes.add_prohibitions(member, [pair]) }
+}
+
+// No prohibition can be in the way, as the two were in one group.
+fn rejoin(pair: Pair) {
+  claim before forest.join(roots, first, second) {
+    last roots_of(pair) returned roots and first == pair.lower and second == pair.higher
+  }
+
+  claim last roots_of(pair) returned roots
+    and forest.join.calls.size == if roots.first == roots.second { 0 } else { 1 }
+  claim never uses Nodes except [roots_of, forest.join]
+
+  roots = roots_of(pair)
+  if roots.first != roots.second { forest.join(roots, pair.lower, pair.higher) }
+}
+
+fn remains_without(withdrawn: Pair) -> Remains {
+  claim every joins: List<Join> {
+    every declared: List<Pair> {
+      every matches: List<Pair> {
+        if reads_fit(joins, declared)
+            and partners_fit(matches)
+            and withdrawn.lower <= withdrawn.higher {
+          result.fit(withdrawn, joins, declared, matches)
+        }
+      }
+    }
+  }
+
+  claim is_in_order(result.matches)
+
+  members = listing.group_of(Stamp(withdrawn.lower))
+  Remains {
+    members,
+    links: links_among(members).filter(link => link != withdrawn),
+    matches: in_order(matches_among(members)),
+    prohibitions: prohibitions_by_member(find_root(withdrawn.lower)),
+  }
+}
+
+fn links_among(members: [Int]) -> List<Pair> {
+  claim every joins: List<Join> {
+    if records_are_current(joins) { are_links_among(result, members, joins) }
+  }
+
+  var links = List<Pair>()
+  for member in members {
+    invariant every joins: List<Join> {
+      if records_are_current(joins) { are_links_among(links, members, joins) }
+    }
+
+    if Nodes.merge_record(member) is some(record) {
+      prove every joins: List<Join> {
+        if records_are_current(joins) {
+          are_links_among([Pair(record.child_end, record.parent_end)], members, joins)
+        }
+      } by {
+        meetings.ends_met_their_roots_first(joins, member)
+      }
+
+      links.push(Pair(record.child_end, record.parent_end))
+    }
+  }
+
+  links
+}
+
+spec fn are_links_among(links: [Pair], members: [Int], joins: [Join]) -> Bool {
+  every link in links {
+    link.is_link(joins) and any member in members { are_joined(joins, link.lower, member) }
+  }
+}
+
+fn prohibitions_by_member(root: Id) -> List<(Id, Pair)> {
+  claim every joins: List<Join> {
+    every declared: List<Pair> {
+      if pointers_are_current(joins)
+          and prohibitions_fit(joins, declared)
+          and root == root_of(joins, root) {
+        are_filed(result, root, joins, declared)
+      }
+    }
+  }
+
+  pairs = Nodes.prohibitions(root)
+  var filed = List<(Id, Pair)>()
+  for done, pair in pairs {
+    invariant filed.size == done and every at, entry in filed { entry.1 == pairs[at] }
+    invariant every joins: List<Join> {
+      if pointers_are_current(joins) {
+        every entry in filed {
+          entry.0
+            == if root_of(joins, entry.1.lower) == root { entry.1.lower } else { entry.1.higher }
+        }
+      }
+    }
+
+    filed.push((if find_root(pair.lower) == root { pair.lower } else { pair.higher }, pair))
+  }
+
+  filed
+}
+
+// Whether these are the remains of a withdrawn link's group. `matches` no longer has that link.
+internal spec fn Remains.fit(
+  self,
+  withdrawn: Pair,
+  joins: [Join],
+  declared: [Pair],
+  matches: [Pair],
+) -> Bool {
+  (every document: Int {
+    @members.has(document) == are_joined(joins, document, withdrawn.lower)
+  })
+    and @members.all_distinct(member => member)
+    and (every link in @links {
+      link != withdrawn and @members.has(link.lower) and link.is_link(joins)
+    })
+    and (every pair: Pair {
+      @matches.has(pair) == (matches.has(pair) and @members.has(pair.lower))
+    })
+    and are_filed(@prohibitions, withdrawn.lower, joins, declared)
+}
+
+// Whether each prohibition that touches a group is listed, with the member that it names.
+internal spec fn are_filed(
+  filed: [(Id, Pair)],
+  member: Int,
+  joins: [Join],
+  declared: [Pair],
+) -> Bool {
+  (every entry in filed {
+    declared.has(entry.1)
+      and (entry.0 == entry.1.lower or entry.0 == entry.1.higher)
+      and are_joined(joins, entry.0, member)
+  })
+    and every pair in declared {
+      if pair.touches(joins, member) {
+        any entry in filed { entry.1 == pair }
+      }
+    }
+}
+
+// Nothing has changed since the first read, and each answer is the one that proved.stet gives.
+spec fn reads_fit(joins: [Join], declared: [Pair]) -> Bool {
+  pointers_are_current(joins)
+    and records_are_current(joins)
+    and prohibitions_fit(joins, declared)
+    and every Stamp.new(_) returned stamp { listing.ring_fits(joins, stamp) }
+}
+
+spec fn records_are_current(joins: [Join]) -> Bool {
+  is_history(joins)
+    and every Nodes.merge_record(at) returned record {
+      if record is some(found) { found.fits(at, joins) } else { adoption_of(joins, at) is none }
+    }
+}
+
+spec fn prohibitions_fit(joins: [Join], declared: [Pair]) -> Bool {
+  every Nodes.prohibitions(root) returned pairs {
+    every pair: Pair {
+      pairs.has(pair) == (declared.has(pair) and pair.touches(joins, root))
+    }
+  }
+}
