@@ -110,15 +110,7 @@ fn matches_among(members: [Int]) -> List<Pair> {
   }
 
   var found = List<Pair>()
-  for at, member in members {
-    invariant every matches: List<Pair> {
-      if partners_fit(matches) {
-        every pair: Pair {
-          found.has(pair) == (matches.has(pair) and members[..at].has(pair.lower))
-        }
-      }
-    }
-
+  for member in members {
     lower = Id(member)
     found.append(Nodes.partners(member).map(higher => Pair { lower, higher }))
   }

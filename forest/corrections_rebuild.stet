@@ -124,8 +124,7 @@ fn prohibitions_by_member(root: Id) -> List<(Id, Pair)> {
 
   pairs = Nodes.prohibitions(root)
   var filed = List<(Id, Pair)>()
-  for done, pair in pairs {
-    invariant filed.size == done and every at, entry in filed { entry.1 == pairs[at] }
+  for pair in pairs {
     invariant every joins: List<Join> {
       if pointers_are_current(joins) {
         every entry in filed {

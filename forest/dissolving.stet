@@ -87,12 +87,6 @@ pub proof fn taking_apart_is_a_rebuild(joins: [Join], members: [Int]) {
   if not joins.is_empty() { taking_apart_is_a_rebuild(earlier(joins), members) }
 }
 
-pub proof fn so_is_joining_two_members(was: [Join], now: [Join], members: [Int], join: Join) {
-  require is_rebuild(was, now, members)
-  require members.has(join.child_end) and members.has(join.parent_end)
-  claim is_rebuild(was, now + [join], members)
-}
-
 // What a thread has read of any other group stays true.
 pub proof fn a_rebuild_leaves_other_groups(
   was: [Join],
@@ -120,7 +114,6 @@ proof fn outsiders_are_unmoved(was: [Join], now: [Join], members: [Int], documen
   claim members.has(document) or is_unmoved(was, now, document)
 
   roots_without(was, members, document)
-  roots_without(now, members, document)
   places_without(was, members, document)
   places_without(now, members, document)
 }

@@ -18,7 +18,6 @@ pub fn Plain.remove_match_of(
   }
 
   with Nodes = edit self { Nodes.remove_match(pair.lower, pair.higher) }
-  proof node.unmoved_nodes_fit(was, @nodes, joins, declared)
 }
 
 pub spec fn Plain.is_sound(self, joins: [Join], declared: [Pair]) -> Bool {
@@ -55,7 +54,6 @@ pub fn Plain.dissolve(
     members.has(root_of(joins, document)) == members.has(document)
       and dissolving.is_unmoved(if members.has(document) { [] } else { joins }, left, document)
   } by {
-    dissolving.roots_without(joins, members, document)
     dissolving.places_without(joins, members, document)
   }
 
@@ -100,10 +98,9 @@ pub fn Plain.rejoin_all(
 
   var joins = left
   for done, pair in pairs {
+    // The nodes fit after each link, and only this group's merges have changed.
     invariant @is_sound(joins, declared) and is_rebuild(was, joins, members)
-    invariant have_same_matches(old @nodes, @nodes) and have_same_versions(old @nodes, @nodes)
     invariant every earlier in pairs[..done] { are_joined(joins, earlier.lower, earlier.higher) }
-    invariant every join in joins { left.has(join) or is_among(join, pairs) }
 
     roots = Roots {
       first: @find_root(pair.lower, joins, declared),
@@ -113,7 +110,6 @@ pub fn Plain.rejoin_all(
     if roots.first != roots.second {
       join = @rejoin(roots, pair, joins, declared)
       proof history.a_merge_moves_one_group(joins, join)
-      proof dissolving.so_is_joining_two_members(was, joins, members, join)
       joins = proof_only(joins + [join])
     }
   }

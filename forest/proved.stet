@@ -192,9 +192,7 @@ pub fn State.try_add_match(edit self, first: Stamp, second: Stamp) -> Bool {
   claim @joins == old @joins and @declared == old @declared
   claim have_same_versions(old @plain.nodes, @plain.nodes)
 
-  spec was = @plain.nodes
   is_accepted = with Nodes = edit @plain { forest.try_add_match(first, second) }
-  proof node.unmoved_nodes_fit(was, @plain.nodes, @joins, @declared)
   if is_accepted { @matches = proof_only(@matches + [pair]) }
   is_accepted
 }
@@ -240,10 +238,7 @@ pub fn State.try_merge(edit self, roots: Roots, one: Stamp, other: Stamp) -> Boo
     fail refusal
   }
 
-  join = made else {
-    proof node.unmoved_nodes_fit(was, @plain.nodes, @joins, @declared)
-    return false
-  }
+  join = made else return false
 
   prove root_of(@joins, first) == roots.first and root_of(@joins, second) == roots.second
   proof history.a_merge_moves_one_group(@joins, join)
