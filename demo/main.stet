@@ -33,7 +33,7 @@ fn report_match(first: Document, second: Document) {
 fn declare_separate(first: Document, second: Document) {
   families.keep_apart(Int(first), Int(second)) catch AlreadyTogether(pair) {
     Console.print("Can't separate the {first.title} from the {second.title}:")
-    for link in families.chain(pair.first, pair.second) else panic("a group never splits") {
+    for link in families.chain(pair.first, pair.second) else panic("no match is withdrawn here") {
       Console.print("  the {title(link.from)} is linked to the {title(link.to)}")
     }
   }

@@ -130,7 +130,7 @@ fn joining_link(from: Int, to: Int) -> Link? {
   }
 }
 
-// Whether the links lead from one document to the other, and each is a merge that was accepted.
+// Whether the links lead from one document to the other, and each is one of these merges.
 spec fn leads(links: [Link], from: Int, to: Int, joins: [Join]) -> Bool {
   last = links.last() else return from == to
   last.to == to

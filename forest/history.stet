@@ -1,4 +1,5 @@
-// What the forest should be after a list of accepted merges, oldest first. This is only for proofs.
+// What the forest should be after a list of merges that joined groups, oldest first. A rebuild
+// replaces one group's share of the list (dissolving.stet). This is only for proofs.
 
 // A merge that joined two groups. It put `child_end`'s root under `parent_end`'s.
 pub spec data Join { child_end: Int, parent_end: Int }

@@ -25,6 +25,7 @@ pub fn State.withdraw_spare(edit self, pair: Pair) {
   @matches = proof_only(@matches.filter(other => other != pair))
 }
 
+// Withdraws a link, by the stages of `corrections.rebuild`.
 pub fn State.withdraw_link(edit self, pair: Pair, remains: Remains) {
   spec was = old @joins
   spec standing = (old @matches).filter(other => other != pair)

@@ -16,6 +16,7 @@ fn hold_lock(root: Int, until: MonotonicTime) {
 fn use_other_groups() {
   _ = families.merge(1, 2)
   _ = families.merge(3, 2)
+  _ = families.merge(1, 3)
   families.keep_apart(3, 4)
   _ = families.are_together(1, 4)
   _ = families.group_of(1)
