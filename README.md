@@ -1,5 +1,5 @@
 # families
-A Stet package that groups related documents from many threads at once, while honoring pairs that must stay apart. It's a union-find forest with a lock on each group's root, so unrelated merges run in parallel.
+A Stet package that groups related documents from many threads at once, while honoring pairs that must stay apart. A false match or a mistaken prohibition can be taken back while the threads run. It's a union-find forest with a lock on each group's root, so unrelated merges run in parallel.
 
 ## Using it
 Add it to a program with `stet add PATH/TO/THIS/FOLDER firm/families`, and then write `trusted` at the end of its line in your package.stet. Stet asks that of any package that holds two locks at once. This one reaches no files, network or clock.
@@ -27,64 +27,122 @@ fn main() {
 
 | Call | What it does |
 |-|-|
-| `new(count)` | Describes a collection of fewer than 2^32 documents, or fails with `InvalidCount`. Each `with` that's given it starts afresh, with no merges or prohibitions. |
-| `merge(a, b)` | Returns `:joined` or `:already_together`, or fails with the `Prohibition` responsible. |
+| `new(count)` | Describes a collection of fewer than 2^32 documents, or fails with `InvalidCount`. Each `with` that's given it starts afresh, with no matches or prohibitions. |
+| `merge(a, b)` | Returns `:joined` or `:already_together`, and remembers two different documents as a match. Or it fails with the `Prohibition` responsible. |
 | `keep_apart(a, b)` | Declares two documents separate, or fails with `AlreadyTogether`. |
+| `withdraw(a, b)` | Takes back a match. Returns `:split` or `:still_together`, or fails with `NotAMatch`. |
+| `lift(a, b)` | Takes back a prohibition, or fails with `NotAProhibition`. It merges nothing. |
 | `are_together(a, b)` | Says whether two documents share a group. |
 | `group_of(a)` | Lists one group, in ascending order. |
 | `groups()` | Lists every group, in the order of their lowest members. |
 | `chain(a, b)` | Returns the `Link`s, each a `from` and a `to`, that lead from a to b, or none if they're in different groups. |
+| `matches_of(a)` | Lists each standing `Match` in a's group. |
+| `prohibitions_of(a)` | Lists each standing `Prohibition` that names a member of a's group. |
 
-Each call takes effect at one moment, and one that fails changes no group or prohibition. A number outside the collection fails with `UnknownDocument`.
+A match or a prohibition is a pair in either order, and counts once. Each is listed as a `first` and a `second`, lower number first, and in ascending order.
+
+Each call takes effect at one moment, and one that fails changes no group, match or prohibition. A number outside the collection fails with `UnknownDocument`.
 
 If a function that makes these calls lists its ports, as a package's public functions must, write `uses Families, families.Nodes`.
 
 demo/main.stet is a fuller example. Run it with `stet build demo/main.stet -o tmp/demo && tmp/demo`.
 
-## How it works
-A merge finds both roots, locks them in a fixed order, rechecks them, and puts the lighter group under the heavier. Each prohibition is filed with both of its groups, so the merge is refused just when the two roots share one. A merge records its members and its link in the two roots alone, which lets `group_of` and `chain` work without keeping a group locked.
+## Correcting a mistake
+Any thread can do this at any time, inside the collection's `with`.
 
-Two things can make unrelated calls wait, though neither ever changes an answer. Stet's runtime spreads the documents over a fixed number of real locks (256, as measured), so two roots share one if their numbers differ by a multiple of that. And `groups()` holds every lock while it copies one number for each document.
+```stet
+with Families = families.new(4) {
+  _ = families.merge(0, 1)
+  _ = families.merge(1, 2)  // A false match.
+  _ = families.merge(2, 3)
+  Console.print("{families.matches_of(3).map(pair => (pair.first, pair.second))}")
+  // [(0, 1), (1, 2), (2, 3)]
+
+  if families.withdraw(2, 1) is :split {
+    Console.print("{families.groups()}")  // [[0, 1], [2, 3]]
+
+    // Without this, a scanner that reports the match again would join them again.
+    families.keep_apart(1, 2)
+  }
+
+  // A prohibition can be taken back too.
+  families.lift(1, 2)
+  Console.print("{families.prohibitions_of(3)}")  // []
+}
+```
+
+If other matches still lead from one document to the other, the answer is `:still_together`, and `chain` then shows which matches to look at next.
+
+## How it works
+A merge finds both roots, locks them and its two documents in a fixed order, rechecks them, and puts the smaller group under the larger. Each prohibition is filed with both of its groups, so the merge is refused just when the two roots share one. A merge records its members and its link in the two roots alone, which lets `group_of` and `chain` work without keeping a group locked. Each match is filed with its lower document.
+
+Withdrawing a match that isn't a link only removes it. Withdrawing a link takes its group apart and joins it up again, by the other links first and then by the matches in order. That gives each member a new version. A call that finds its documents' versions changed starts again, and a reader's second try holds every lock, so that it's sure to finish.
+
+Three things can make unrelated calls wait, though none ever changes an answer. Stet's runtime spreads the documents over a fixed number of real locks (256, as measured), so two roots share one if their numbers differ by a multiple of that. `groups()` holds every lock while it copies one number for each document. And so do `withdraw`, `lift`, `matches_of`, `prohibitions_of` and a reader's second try, while they work on their groups.
 
 ## Speed
 These are the seconds that 20 million calls took on 10 million documents, on four cores. One call in 100 was a prohibition. To measure your own, run `stet build bench/main.stet -o tmp/bench && tmp/bench 10000000`.
 
 | The documents that are merged | 1 thread | 2 | 4 | 16 |
 |-|-:|-:|-:|-:|
-| Small groups, with a range for each thread | 1.3 | 2.8 | 1.7 | 2.2 |
-| Small groups, from a shared queue | 1.8 | 3.2 | 1.7 | 1.6 |
-| Small groups, at random | 4.5 | 6.1 | 3.3 | 3.9 |
-| Any two, which makes a few huge groups | 7.0 | 10.3 | 7.9 | 8.4 |
+| Small groups, with a range for each thread | 3.4 | 7.0 | 3.9 | 4.2 |
+| Small groups, from a shared queue | 2.7 | 6.7 | 3.5 | 3.6 |
+| Small groups, at random | 8.1 | 9.1 | 5.0 | 5.7 |
+| Any two, which makes a few huge groups | 9.0 | 14.4 | 11.4 | 14.8 |
+
+Each is the median of three runs. They're 1.2 to 2.1 times what the same calls took before matches were remembered, which is 35 to 250 ns more for a call.
 
 Locks cost almost nothing on one thread, and are most of the work on several. So add threads to scan faster, and not to merge faster.
 
-Listing a million documents takes about 25 ms. Memory peaks at about 100 bytes a document, and a prohibition between two groups that had none adds about 360. The first try at merging two groups takes time in proportion to the lighter one's prohibitions, and a refusal is then remembered.
+Corrections take time in proportion to their groups, and other calls wait for them. These are the medians of five runs, in a collection of 3 million. To measure your own, run `stet build bench/corrections.stet -o tmp/corrections && tmp/corrections 1000000`.
+
+| The group | The call | ms |
+|-|-|-:|
+| A million documents, each matched with the next | `withdraw`, which splits it in half | 410 |
+| | `matches_of` | 76 |
+| A million documents, 2 million random matches and 10,000 prohibitions | `withdraw`, of a link | 800 |
+| | `withdraw`, of any other match | 0.006 |
+| | `matches_of` | 120 |
+| | `prohibitions_of` | 0.07 |
+| | `lift` | 0.008 |
+| Two documents | `merge` and `withdraw`, 10,000 times each | 63 |
+
+Listing a million documents takes about 25 ms. The first try at merging two groups takes time in proportion to the shorter list of prohibitions, and a refusal is then remembered. An accepted merge copies the smaller group's prohibitions.
+
+Memory peaks at about 140 bytes a document, where it was 100 before matches were remembered. That has room for each document's first four matches with higher documents, and a further one adds about 40 bytes. Repeating a match adds nothing. A prohibition between two groups that had none adds about 360 bytes, and withdrawing a link needs working space in proportion to its group.
 
 **Thousands of groups that are all kept apart from each other are slow.** On one thread, trying to merge every pair of 1,000 such groups took 4 s, and of 2,000 took about 30 s. The time grows as the cube of their number.
 
 ## What's proved and what's tested
 **Proved,** for any number of documents and calls, given that the locks keep each step whole, and that the proofs' two halves fit together (see below):
 - At every count that `new` accepts, up to 4,294,967,295, a `with` makes a fresh node for each document.
-- Two documents declared separate never share a group.
-- A merge is refused just when a prohibition lies between its two groups, and the refusal names such a prohibition. An accepted merge carries over every member and prohibition.
+- Two documents share a group just when standing matches lead from one to the other.
+- Two documents under a standing prohibition never share a group.
+- A merge is refused just when a standing prohibition lies between its two groups, and the refusal names such a prohibition. An accepted merge of two documents leaves their match, and carries over every member and prohibition.
 - A prohibition is refused just when its documents are already joined.
-- A refused call changes no group or prohibition, and nor does one that only reads.
-- `groups()` lists each document exactly once and in order, with just the documents that accepted merges lead to. `group_of` does the same for one group, if nothing is merged during the call.
-- A chain leads from one document to the other by accepted merges. Once `chain` knows that the two are together, in a group of n, it looks for fewer than n links, and reads at most 2n + 1 records for each. It's these counts that are proved. They mean that it ends, since each pass of its loops reads a record, finds a link or crosses one.
-- A tree's depth is at most log2 of the number of its members and prohibitions.
-- No step panics while it holds a lock, unless memory runs out or it fails the run-time check of its locks, below.
+- `withdraw` succeeds just for a standing match, and `lift` just for a standing prohibition. Each removes that pair and no other, and a failure names the pair as it was given.
+- `withdraw` answers `:split` just when it leaves its documents in different groups. It moves no other group, and each prohibition goes with the document that it names.
+- A refused call changes no group, match or prohibition, and nor does one that only reads.
+- `groups()` lists each document exactly once and in order, with just the documents that standing matches lead to. `group_of` does the same for one group, if nothing is merged or withdrawn during the call.
+- `matches_of` and `prohibitions_of` list just the group's standing pairs, in order, and no prohibition twice.
+- If nothing is withdrawn during the call, a chain leads from one document to the other by standing matches. Once `chain` knows that the two are together, in a group of n, it looks for fewer than n links, and reads at most 2n + 1 records for each. It's these counts that are proved. They mean that it ends, since each pass of its loops reads a record, finds a link or crosses one.
+- Repeating a match leaves its document's record of matches exactly as it was.
+- A tree's depth is at most log2 of the number of its members.
+- No step that changes a node panics, unless memory runs out or it fails the run-time check of its locks, below. That leaves out the reading that the corrections and a reader's second try do while they hold every lock, which is only tested.
 
 **Where the proofs stop.** A step is an `atomic` block, or one operation on a node. The proofs have two halves:
-- forest/proved.stet runs each step's real code on real nodes, in a plain list with no locks. From any state that steps can leave, it proves what the step answers and that the rules still hold.
-- The claims in families.stet, and in forest/'s forest.stet, search.stet, listing.stet and chains.stet, cover the code between the steps. If the steps give such answers, a call gives each step what it needs, and returns the right result.
+- forest/proved.stet and proved_withdrawal.stet run each step's real code on real nodes, in a plain list with no locks. From any state that steps can leave, they prove what the step answers and that the rules still hold. A correction is proved stage by stage. The loop that joins a group up again, with its search for roots, is proved on a copy in plain_rebuild.stet, and the real loop's claims say which calls it makes.
+- The claims in families.stet, and in forest/'s forest.stet, search.stet, listing.stet, chains.stet, stamps.stet, corrections.stet and corrections_rebuild.stet, cover the code between the steps and stages. If the steps give such answers, a call gives each step what it needs, and returns the right result.
 
-The prover checks each half, and that a later merge can't spoil a pointer or a record that was read. It doesn't check that the halves fit together, so compare them when you change either. forest/history.stet defines what a group is.
+The prover checks each half, and that a later merge can't spoil a pointer or a record that was read. It also checks that a withdrawal gives a new version to every document that it moves, and that a step changes nothing on an old version. It doesn't check that the halves fit together, or that the copied loop is like the real one, so compare them when you change either. forest/history.stet defines what a group is.
 
 The claims on `start_collection`, in forest/proved.stet, cover the list of nodes that a `with` makes. The prover can't follow that list behind its locks, so the last step is only tested, below.
 
 **Only tested:**
-- The locking: that each step is whole, so that a listing never shows half a merge, that threads never deadlock, and that a call takes effect at one moment. tests/ compares every answer with a plain model, for generated calls on one thread and for simulated races. In a race, some order of the calls, one at a time, has to explain all of the answers. test/stress.stet checks the answers that eight real threads get, on up to a million documents. In test/whole_merges.stet, three real threads read while a fourth merges, and each answer has to have been true at one moment.
-- By the same tests: that searches, retries and listings end, that a chain visits no document twice, and that `group_of`, a false from `are_together` and a none from `chain` are right during other threads' merges.
+- The locking: that each step is whole, so that no answer shows half a merge or half a withdrawal, that threads never deadlock, and that a call takes effect at one moment. tests/ compares every answer with a plain model, for generated calls on one thread and for simulated races. In a race, some order of the calls, one at a time, has to explain all of the answers. test/stress.stet checks the answers that eight real threads get, on up to a million documents. In test/whole_merges.stet, three real threads read while a fourth merges, and each answer has to have been true at one moment. test/whole_withdrawals.stet does the same while a match is withdrawn and merged again, and in test/corrections.stet eight real threads make decisions and take them back.
+- By the same tests: that searches, retries and listings end, that a chain visits no document twice, that `group_of`, a false from `are_together` and a none from `chain` are right during other threads' merges, and that every reader is right during their withdrawals.
+- By the model, and the cases in families.tests: which match takes a withdrawn link's place, that no other link changes, and that no match is listed twice.
+- That a withdrawal's time doesn't go with the size of the collection (test/large.stet).
 - That the whole list of nodes is put behind the locks, and that each document's number then reaches its own node. The largest count that's checked is 20,000,000, where test/large.stet tries every document.
 - That other groups can be merged and read while one is locked (test/unrelated.stet).
 - That `groups()` holds up merges only while it copies (test/listing.stet).
