@@ -76,7 +76,7 @@ If other matches still lead from one document to the other, the answer is `:stil
 ## How it works
 A merge finds both roots, locks them and its two documents in a fixed order, rechecks them, and puts the smaller group under the larger. Each prohibition is filed with both of its groups, so the merge is refused just when the two roots share one. A merge records its members and its link in the two roots alone, which lets `group_of` and `chain` work without keeping a group locked. Each match is filed with its lower document.
 
-Withdrawing a match that isn't a link only removes it. Withdrawing a link takes its group apart and joins it up again, by the other links first and then by the matches in order. That gives each member a new version. A call that finds its documents' versions changed starts again, and a reader's second try holds every lock, so that it's sure to finish.
+Withdrawing a match that isn't a link only removes it. Withdrawing a link takes its group apart and joins it up again, by the other links first and then by the matches in order. That gives each member a new version. A call that finds its documents' versions changed starts again, and a reader's second try holds every lock, so that it needs no third.
 
 Three things can make unrelated calls wait, though none ever changes an answer. Stet's runtime spreads the documents over a fixed number of real locks (256, as measured), so two roots share one if their numbers differ by a multiple of that. `groups()` holds every lock while it copies one number for each document. And so do `withdraw`, `lift`, `matches_of`, `prohibitions_of` and a reader's second try, while they work on their groups.
 
@@ -106,6 +106,8 @@ Corrections take time in proportion to their groups, and other calls wait for th
 | | `prohibitions_of` | 0.07 |
 | | `lift` | 0.008 |
 | Two documents | `merge` and `withdraw`, 10,000 times each | 63 |
+
+**A thread that withdraws links nonstop slows the others badly.** The locks aren't taken in turn, so it often gets them back before a waiting call does. In test/whole_withdrawals.stet, a reader's call waits out dozens of withdrawals.
 
 Listing a million documents takes about 25 ms. The first try at merging two groups takes time in proportion to the shorter list of prohibitions, and a refusal is then remembered. An accepted merge copies the smaller group's prohibitions.
 

@@ -10,8 +10,10 @@ import ./rules { check }
 const document_count = 1000
 const middle = document_count / 2
 const reader_count = 3
-const reads_per_thread = 300
 const min_withdrawals = 2000
+
+// Locks aren't taken in turn, so each read waits out dozens of withdrawals.
+const reads_per_thread = 100
 
 type Readers { finished: Int = 0 }
 
