@@ -1,27 +1,30 @@
 # Notes
 
 ## Open questions
-None.
+- **What should rejecting a match do if other standing matches still lead from one of its documents to the other?** The ticket doesn't say. A prohibition there would break rules 1 and 3, and the ticket has every other match stand. So for now the rejection fails with `AlreadyTogether`, naming the pair as it was given, and changes nothing: the false match stands too. The reviewer has to withdraw a match on each other route first.
 
 ## Rules that must always hold
 1. Two documents under a standing prohibition never share a group.
 2. A merge is refused only for a standing prohibition between its two groups, and the refusal names it.
 3. A prohibition is refused if its documents are already joined, and only then.
 4. Every document is in exactly one group, with just the documents that standing matches lead to.
-5. No answer shows half a merge or half a withdrawal: each call takes effect at one moment.
+5. No answer shows half a merge, half a withdrawal or half a rejection: each call takes effect at one moment.
 6. The chain between two documents leads from one to the other, by standing matches alone.
 7. Threads never deadlock, and a merge asks for no locks outside its own two groups.
 8. Trees stay shallow in any order of merges and corrections: each level takes twice the members.
 9. `groups()` holds up merges only while it copies the pointers.
 10. However large the collection, no document is ever taken for another.
-11. The time to withdraw, lift, or list matches or prohibitions goes with the groups concerned, and not with the collection.
+11. The time to withdraw, reject, lift, or list matches or prohibitions goes with the groups concerned, and not with the collection.
 12. Repeating a match adds no memory.
+13. Once a match has been rejected, every merge of its two documents is refused until that prohibition is lifted.
+14. A rejection that fails changes nothing, not even a chain.
 
 ## Other rules
-- Every accepted merge of two different documents is a match, even if they were already together. It counts once, in either order, and stands until it's withdrawn.
+- Every accepted merge of two different documents is a match, even if they were already together. It counts once, in either order, and stands until it's withdrawn or rejected.
 - A withdrawal splits a group unless other standing matches lead from one of its documents to the other. Each prohibition goes with the document that it names.
+- A rejection withdraws a match and declares its two documents separate. The prohibition is an ordinary one. Lifting it doesn't bring the match back, but the match may then be reported again.
 - One call lifts a prohibition, however often it was declared. Lifting merges nothing.
-- Only a standing match can be withdrawn, and only a standing prohibition lifted. Either failure names the pair as it was given.
+- Only a standing match can be withdrawn or rejected, and only a standing prohibition lifted. Each failure names the pair as it was given.
 - A merge is judged by the groups and prohibitions as they now are. Nothing that was withdrawn, lifted or refused counts against it.
 - A collection's size is fixed when it's made. A caller that expects more documents can leave spare numbers, which are listed as groups of one.
 - A document is together with itself. Merging it with itself returns `:already_together` and leaves no match, keeping it apart from itself is refused, and its chain to itself is empty.
