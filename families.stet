@@ -43,10 +43,11 @@ pub data Match { first: Int, second: Int }
 // with the one that's responsible.
 pub data Prohibition { first: Int, second: Int }
 
-// The failure of a prohibition on two documents that are in one group.
+// The failure of a prohibition on two documents that are in one group, or of a rejection that would
+// leave them in one.
 pub data AlreadyTogether { first: Int, second: Int }
 
-// The failure to withdraw a pair that isn't a standing match.
+// The failure to withdraw or reject a pair that isn't a standing match.
 pub data NotAMatch { first: Int, second: Int }
 
 // The failure to lift a pair that isn't a standing prohibition.
@@ -150,6 +151,18 @@ pub fn withdraw(first: Int, second: Int) -> Withdrawn fails NotAMatch | UnknownD
   claim never uses Nodes except [corrections.withdraw]
 
   corrections.withdraw(Pair(id_of(first), id_of(second))) else fail NotAMatch { first, second }
+}
+
+// Withdraws a match and declares its two documents separate, at one moment, so that no scanner can
+// report it again in between. If other standing matches also lead from one document to the other,
+// it fails with AlreadyTogether, and the match still stands. Other calls wait while it works.
+pub fn reject(first: Int, second: Int) fails NotAMatch | AlreadyTogether | UnknownDocument
+    uses Families, Nodes {
+  match corrections.reject(Pair(id_of(first), id_of(second))) {
+    :rejected => {}
+    :not_a_match => fail NotAMatch { first, second }
+    :has_other_route => fail AlreadyTogether { first, second }
+  }
 }
 
 // Takes back a prohibition. It merges nothing, so a merge that was refused has to be asked for

@@ -141,6 +141,70 @@ test "only a standing match can be withdrawn, and it can be reported again" with
   expect merge(0, 1) == :joined
 }
 
+test "rejecting a match splits its group, and keeps the halves apart" with Families = new(4) {
+  for at in 0..3 { expect merge(at, at + 1) == :joined }
+  reject(2, 1)
+  expect groups() == [[0, 1], [2, 3]]
+  expect matched_pairs(0) == [(0, 1)] and prohibited_pairs(3) == [(1, 2)]
+  expect merge(1, 2) fails Prohibition { first: 1, second: 2 }
+  expect merge(3, 0) fails Prohibition { first: 1, second: 2 }
+}
+
+test "lifting a rejection doesn't bring the match back, but lets it be reported again"
+    with Families = new(2) {
+  expect merge(0, 1) == :joined and merge(1, 0) == :already_together
+  reject(0, 1)
+  expect reject(1, 0) fails NotAMatch { first: 1, second: 0 }
+  expect prohibited_pairs(0) == [(0, 1)]
+  lift(1, 0)
+  expect not are_together(0, 1)
+  expect merge(0, 1) == :joined
+}
+
+test "only a standing match can be rejected" with Families = new(4) {
+  expect merge(0, 1) == :joined
+  expect reject(3, 2) fails NotAMatch { first: 3, second: 2 }
+  expect reject(1, 1) fails NotAMatch { first: 1, second: 1 }
+  expect reject(0, 4) fails UnknownDocument { document: 4 }
+  for document in 0..4 { expect prohibited_pairs(document).is_empty() }
+  expect matched_pairs(0) == [(0, 1)]
+  expect merge(2, 3) == :joined
+}
+
+test "other matches and prohibitions stand after a rejection" with Families = new(5) {
+  expect merge(0, 1) == :joined and merge(1, 2) == :joined
+  keep_apart(2, 4)
+  reject(1, 2)
+  expect prohibited_pairs(2) == [(1, 2), (2, 4)] and prohibited_pairs(0) == [(1, 2)]
+  expect merge(0, 4) == :joined and chain(4, 1) == links_through([4, 0, 1])
+  lift(1, 2)
+  expect merge(1, 2) fails Prohibition { first: 2, second: 4 }
+}
+
+// All of the ring's matches but 0-3 are links.
+test "a match in a ring can't be rejected, and trying changes nothing" with Families = new(5) {
+  for at in 0..3 { expect merge(at, at + 1) == :joined }
+  expect merge(3, 0) == :already_together
+  keep_apart(2, 4)
+  (first, second) = each((0, 1), (2, 1), (2, 3), (3, 0), (0, 3))
+  expect reject(first, second) fails AlreadyTogether(e) and e.first == first and e.second == second
+  expect groups() == [[0, 1, 2, 3], [4]] and chain(0, 3) == links_through([0, 1, 2, 3])
+  expect matched_pairs(0) == [(0, 1), (0, 3), (1, 2), (2, 3)] and prohibited_pairs(0) == [(2, 4)]
+}
+
+test "a match can be rejected once no other route is left" with Families = new(4) {
+  for at in 0..3 { expect merge(at, at + 1) == :joined }
+  expect merge(2, 0) == :already_together
+  expect reject(3, 0) fails NotAMatch { first: 3, second: 0 }
+
+  // The ring doesn't pass through 3.
+  reject(2, 3)
+  expect reject(0, 2) fails AlreadyTogether { .. }
+  expect withdraw(1, 2) == :still_together
+  reject(0, 2)
+  expect groups() == [[0, 1], [2], [3]] and prohibited_pairs(2) == [(0, 2), (2, 3)]
+}
+
 test "a document can have any number of matches" with Families = new(many) {
   set_time_limit(10s)
   for document in reverse 1..many { expect merge(document, 0) == :joined }
@@ -204,6 +268,8 @@ test "a number outside the collection is refused" with Families = new(3) {
   expect group_of(document) fails UnknownDocument(e) and e.document == document
   expect withdraw(0, document) fails UnknownDocument(e) and e.document == document
   expect withdraw(document, 0) fails UnknownDocument(e) and e.document == document
+  expect reject(0, document) fails UnknownDocument(e) and e.document == document
+  expect reject(document, 0) fails UnknownDocument(e) and e.document == document
   expect lift(0, document) fails UnknownDocument(e) and e.document == document
   expect lift(document, 0) fails UnknownDocument(e) and e.document == document
   expect matches_of(document) fails UnknownDocument(e) and e.document == document

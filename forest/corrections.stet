@@ -11,10 +11,12 @@ import ./listing
 import ./meetings
 import ./node { Id }
 import ./prohibitions { Pair }
+import ./routes
 import ./search { Roots, find_root, pointers_are_current }
 import ./stamps { Stamp }
 
 pub type Withdrawn = split | still_together
+pub type Rejection = rejected | not_a_match | has_other_route
 
 // Returns none, and changes nothing, if the pair isn't a standing match.
 pub fn withdraw(pair: Pair) -> Withdrawn? {
@@ -51,6 +53,21 @@ pub fn withdraw(pair: Pair) -> Withdrawn? {
     rebuild(remains_without(pair))
     roots = roots_of(pair)
     if roots.first == roots.second { :still_together } else { :split }
+  }
+}
+
+// Withdraws a match and prohibits its pair. If other matches would keep the two together, they
+// can't be prohibited. That's found out first, so that it then changes nothing.
+pub fn reject(pair: Pair) -> Rejection {
+  atomic Nodes {
+    if not Nodes.has_match(pair.lower, pair.higher) { return :not_a_match }
+    if not chains.is_link(pair) { return :has_other_route }
+    remains = remains_without(pair)
+    if routes.connect(remains.matches, pair, remains.members) { return :has_other_route }
+    Nodes.remove_match(pair.lower, pair.higher)
+    rebuild(remains)
+    forest.prohibit(roots_of(pair), pair)
+    :rejected
   }
 }
 

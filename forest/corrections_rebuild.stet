@@ -73,7 +73,7 @@ fn remains_without(withdrawn: Pair) -> Remains {
   Remains {
     members,
     links: links_among(members).filter(link => link != withdrawn),
-    matches: in_order(matches_among(members)),
+    matches: in_order(matches_among(members).filter(pair => pair != withdrawn)),
     prohibitions: prohibitions_by_member(find_root(withdrawn.lower)),
   }
 }
@@ -140,7 +140,7 @@ fn prohibitions_by_member(root: Id) -> List<(Id, Pair)> {
   filed
 }
 
-// Whether these are the remains of a withdrawn link's group. `matches` no longer has that link.
+// Whether these are the remains of a withdrawn link's group. `matches` may still have that link.
 internal spec fn Remains.fit(
   self,
   withdrawn: Pair,
@@ -156,7 +156,7 @@ internal spec fn Remains.fit(
       link != withdrawn and @members.has(link.lower) and link.is_link(joins)
     })
     and (every pair: Pair {
-      @matches.has(pair) == (matches.has(pair) and @members.has(pair.lower))
+      @matches.has(pair) == (matches.has(pair) and pair != withdrawn and @members.has(pair.lower))
     })
     and are_filed(@prohibitions, withdrawn.lower, joins, declared)
 }

@@ -132,11 +132,16 @@ internal fn try_keep_apart(roots: Roots, first: Stamp, second: Stamp) -> Bool {
   pair = Pair(first.document, second.document)
   atomic Nodes[roots.first, roots.second, first.document, second.document] {
     if not (stamps.are_current(first, second) and roots.are_current()) { return false }
-    Nodes.add_prohibitions(roots.first, [pair])
-    Nodes.add_prohibitions(roots.second, [pair])
+    prohibit(roots, pair)
   }
 
   true
+}
+
+// Files a prohibition with both of its groups, whose roots must be locked.
+internal fn prohibit(roots: Roots, pair: Pair) {
+  Nodes.add_prohibitions(roots.first, [pair])
+  Nodes.add_prohibitions(roots.second, [pair])
 }
 
 fn add_match(pair: Pair) { Nodes.add_match(pair.lower, pair.higher) }
