@@ -146,6 +146,34 @@ test "a group stays whole while one of its links is replaced" {
   ])
 }
 
+test "a scanner can't report a match again in the middle of its rejection" {
+  race(path, [[:reject(1, 2), :are_together(0, 3)], [:merge(2, 1), :merge(1, 2)], [:merge(2, 1)]])
+}
+
+test "of a rejection and a match that makes another route, one is refused" {
+  race(path, [[:reject(1, 2)], [:merge(0, 3)], [:merge(3, 1)]])
+}
+
+test "whoever sees the split of a rejection sees its prohibition too" {
+  race(path, [
+    [:reject(1, 2)],
+    [:are_together(0, 3), :prohibitions_of(0)],
+    [:group_of(3), :lift(2, 1)],
+  ])
+}
+
+test "of the threads that reject or withdraw one match, one succeeds" {
+  race(path, [[:reject(1, 2)], [:reject(2, 1)], [:withdraw(1, 2)]])
+}
+
+test "nobody sees a trace of a rejection that fails" {
+  race(path + [:merge(3, 0)], [
+    [:reject(1, 2)],
+    [:chain(1, 2), :matches_of(0)],
+    [:withdraw(0, 3), :are_together(2, 1)],
+  ])
+}
+
 type Script = List<Request> where it.size <= 4
 
 test "any three threads agree with the model" (setup: Script, a: Script, b: Script, c: Script) {

@@ -17,24 +17,26 @@ pub type Request =
   | groups
   | chain(Document, Document)
   | withdraw(Document, Document)
+  | reject(Document, Document)
   | lift(Document, Document)
   | matches_of(Document)
   | prohibitions_of(Document)
 
 // Two documents that are drawn at random are seldom a match or a prohibition. So a step can also
-// take back the pair of an earlier one, or repeat it.
-pub type Step = new(Request) | merge(Document, Document) | take_back(u8) | repeat(u8)
+// take back the pair of an earlier one, reject it or repeat it.
+pub type Step = new(Request) | merge(Document, Document) | take_back(u8) | reject(u8) | repeat(u8)
 
 // Turns steps into requests, which follow the `earlier` ones.
 pub fn requests_for(steps: [Step], earlier: [Request] = []) -> List<Request> {
   var requests = List<Request>()
   for step in steps {
-    decisions = (earlier + requests).filter(request => request is :merge(_, _) | :keep_apart(_, _))
+    decisions = (earlier + requests).filter(is_decision)
     match step {
       :new(request) => requests.push(request)
       :merge(first, second) => requests.push(:merge(first, second))
-      :take_back(_) | :repeat(_) if decisions.is_empty() => {}
+      :take_back(_) | :reject(_) | :repeat(_) if decisions.is_empty() => {}
       :take_back(choice) => requests.push(opposite_of(decisions[choice % decisions.size]))
+      :reject(choice) => requests.push(rejection_of(decisions[choice % decisions.size]))
       :repeat(choice) => requests.push(decisions[choice % decisions.size])
     }
   }
@@ -42,11 +44,23 @@ pub fn requests_for(steps: [Step], earlier: [Request] = []) -> List<Request> {
   requests
 }
 
+fn is_decision(request: Request) -> Bool {
+  request is :merge(_, _) | :keep_apart(_, _) | :reject(_, _)
+}
+
 fn opposite_of(decision: Request) -> Request {
   match decision {
     :merge(first, second) => :withdraw(second, first)
-    :keep_apart(first, second) => :lift(second, first)
-    else => panic("only a merge or a prohibition can be taken back")
+    :keep_apart(first, second) | :reject(first, second) => :lift(second, first)
+    else => panic("only a decision can be taken back")
+  }
+}
+
+fn rejection_of(decision: Request) -> Request {
+  match decision {
+    :merge(first, second) | :keep_apart(first, second) | :reject(first, second) =>
+      :reject(second, first)
+    else => panic("only a decision can be rejected")
   }
 }
 
@@ -61,6 +75,7 @@ pub type Answer =
   | chain(List<families.Link>?)
   | withdrawn(families.Withdrawn)
   | not_a_match(families.NotAMatch)
+  | rejected
   | lifted
   | not_a_prohibition(families.NotAProhibition)
   | pairs(List<(Int, Int)>)
@@ -90,6 +105,10 @@ fn perform_or_fail(request: Request) -> Answer uses families.Families, families.
     :groups => :groups(families.groups())
     :chain(from, to) => :chain(families.chain(from, to))
     :withdraw(first, second) => :withdrawn(families.withdraw(first, second))
+    :reject(first, second) => {
+      families.reject(first, second)
+      :rejected
+    }
     :lift(first, second) => {
       families.lift(first, second)
       :lifted
@@ -142,6 +161,21 @@ pub fn fits(edit model: Model, request: Request, answer: Answer) -> Bool {
 
       model.withdraw(ordered(first, second))
       answer == :withdrawn(if model.are_together(first, second) { :still_together } else { :split })
+    }
+    :reject(first, second) => {
+      if not model.matches.has(ordered(first, second)) {
+        return answer == :not_a_match(families.NotAMatch { first, second })
+      }
+
+      var after = copy model
+      after.withdraw(ordered(first, second))
+      if after.are_together(first, second) {
+        return answer == :too_late(families.AlreadyTogether { first, second })
+      }
+
+      after.prohibitions.push_unique(ordered(first, second))
+      model = after
+      answer == :rejected
     }
     :lift(first, second) => {
       if not model.prohibitions.has(ordered(first, second)) {
