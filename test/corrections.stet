@@ -32,6 +32,19 @@ fn Standing.keep_apart(edit self, pair: Pair) {
   @prohibitions.add(pair)
 }
 
+fn Standing.reject(edit self, pair: Pair) {
+  families.reject(pair.1, pair.0) catch failure {
+    return match failure {
+      NotAMatch(_) => check(not @matches.has(pair), "no match is lost")
+      AlreadyTogether(_) => check(@matches.has(pair), "only a match can have another route")
+      else => check(false, "every document exists")
+    }
+  }
+
+  check(@matches.swap_remove(pair), "only a standing match is rejected")
+  @prohibitions.add(pair)
+}
+
 fn Standing.take_back(edit self, pair: Pair) {
   if @matches.swap_remove(pair) {
     check(families.are_together(pair.0, pair.1), "a match keeps its documents together")
@@ -56,9 +69,10 @@ fn work(thread: Int, seed: Int) -> Standing {
 
   for _ in 0..calls_per_thread {
     pair = pairs[rng.below(pairs.size)]
-    match rng.below(10) {
+    match rng.below(11) {
       0 => standing.keep_apart(pair)
       1..=4 => standing.take_back(pair)
+      5 => standing.reject(pair)
       else => standing.merge(pair)
     }
   }

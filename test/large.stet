@@ -75,12 +75,28 @@ fn check_withdrawals() {
   check(Clock.monotonic() - start < 1s, "a withdrawal's time doesn't go with the collection")
 }
 
+fn check_rejections() {
+  for document in 0..999_999 { join(document, document + 1) }
+  families.reject(499_999, 500_000)
+  check(families.group_of(0) == List.filled_by(500_000, at => at), "a rejection splits a path")
+
+  start = Clock.monotonic()
+  for _ in 0..10_000 {
+    join(2_000_000, 2_000_001)
+    families.reject(2_000_000, 2_000_001)
+    families.lift(2_000_000, 2_000_001)
+  }
+
+  check(Clock.monotonic() - start < 1s, "a rejection's time doesn't go with the collection")
+}
+
 // The listings come after the first two checks, since with too few nodes they might never end.
 fn main() {
   with Families = families.new(3_000_000) { check_prohibition_past_a_million() }
   with Families = families.new(20_000_000) { check_every_document_is_new() }
   with Families = families.new(3_000_000) { check_end_of_collection() }
   with Families = families.new(3_000_000) { check_withdrawals() }
+  with Families = families.new(3_000_000) { check_rejections() }
   with Families = families.new(20_000_000) { check_merge_leaves_others_alone() }
   with Families = families.new(20_000_000) { check_group_that_spans_the_collection() }
 }
