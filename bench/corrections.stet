@@ -21,6 +21,8 @@ fn time_path(size: Int) {
   middle = size / 2
   report("listing its matches", () => families.matches_of(0))
   report("a withdrawal that splits it", () => families.withdraw(middle - 1, middle))
+  _ = families.merge(middle - 1, middle)
+  report("a rejection that splits it", () => families.reject(middle - 1, middle))
 }
 
 // Each document is matched with two earlier ones, at random. The first of them is a link.
@@ -38,6 +40,12 @@ fn time_tangle(size: Int) {
   _ = families.merge(0, size - 1)
   report("withdrawing a match that isn't a link", () => families.withdraw(0, size - 1))
   report("withdrawing a link", () => families.withdraw(0, 1))
+  report("a rejection of a link that fails", () => {
+    families.reject(0, 2) catch families.AlreadyTogether(_) {}
+  })
+
+  _ = families.merge(0, size)
+  report("a rejection that succeeds", () => families.reject(0, size))
 }
 
 fn time_pair() {
@@ -46,6 +54,14 @@ fn time_pair() {
     for _ in 0..repeats {
       _ = families.merge(0, 1)
       _ = families.withdraw(0, 1)
+    }
+  })
+
+  report("{repeats} merges, rejections and lifts", () => {
+    for _ in 0..repeats {
+      _ = families.merge(0, 1)
+      families.reject(0, 1)
+      families.lift(0, 1)
     }
   })
 }
