@@ -158,6 +158,16 @@ pub fn withdraw(first: Int, second: Int) -> Withdrawn fails NotAMatch | UnknownD
 // it fails with AlreadyTogether, and the match still stands. Other calls wait while it works.
 pub fn reject(first: Int, second: Int) fails NotAMatch | AlreadyTogether | UnknownDocument
     uses Families, Nodes {
+  claim (fails UnknownDocument) == not (is_known(first) and is_known(second))
+  claim before corrections.reject(pair) { is_pair_of(pair, first, second) }
+  claim succeeds == (corrections.reject returned :rejected)
+  claim (fails NotAMatch) == (corrections.reject returned :not_a_match)
+  claim (fails AlreadyTogether) == (corrections.reject returned :has_other_route)
+  claim if fails NotAMatch(named) { named.first == first and named.second == second }
+  claim if fails AlreadyTogether(named) { named.first == first and named.second == second }
+  claim corrections.reject.calls.size <= 1
+  claim never uses Nodes except [corrections.reject]
+
   match corrections.reject(Pair(id_of(first), id_of(second))) {
     :rejected => {}
     :not_a_match => fail NotAMatch { first, second }

@@ -59,6 +59,49 @@ pub fn withdraw(pair: Pair) -> Withdrawn? {
 // Withdraws a match and prohibits its pair. If other matches would keep the two together, they
 // can't be prohibited. That's found out first, so that it then changes nothing.
 pub fn reject(pair: Pair) -> Rejection {
+  claim before Nodes.has_match(lower, higher) { lower == pair.lower and higher == pair.higher }
+  claim (result is :not_a_match) == (Nodes.has_match returned false)
+  claim before chains.is_link(asked) { asked == pair and Nodes.has_match returned true }
+  claim before remains_without(withdrawn) { withdrawn == pair and chains.is_link returned true }
+  claim before routes.connect(matches, asked, members) {
+    asked == pair
+      and last remains_without returned remains
+      and matches == remains.matches
+      and members == remains.members
+  }
+
+  claim (result is :has_other_route)
+    == (chains.is_link returned false or routes.connect returned true)
+  claim (result is :rejected) == (routes.connect returned false)
+
+  // It changes nothing until it knows that it will succeed, and then runs each stage once, in turn.
+  claim before Nodes.remove_match(lower, higher) {
+    lower == pair.lower and higher == pair.higher and routes.connect returned false
+  }
+
+  claim before rebuild(remains) {
+    last remains_without returned remains and Nodes.remove_match returned _
+  }
+
+  claim before forest.prohibit(roots, prohibited) {
+    prohibited == pair
+      and rebuild returned _
+      and (after rebuild(_) returned _ { roots_of(pair) called })
+      and last roots_of(pair) returned roots
+  }
+
+  claim rebuild.calls.size == if result is :rejected { 1 } else { 0 }
+  claim forest.prohibit.calls.size == rebuild.calls.size
+  claim never uses Nodes except [
+    Nodes.has_match,
+    Nodes.remove_match,
+    chains.is_link,
+    remains_without,
+    rebuild,
+    roots_of,
+    forest.prohibit,
+  ]
+
   atomic Nodes {
     if not Nodes.has_match(pair.lower, pair.higher) { return :not_a_match }
     if not chains.is_link(pair) { return :has_other_route }

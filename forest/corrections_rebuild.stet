@@ -70,12 +70,38 @@ fn remains_without(withdrawn: Pair) -> Remains {
   claim is_in_order(result.matches)
 
   members = listing.group_of(Stamp(withdrawn.lower))
-  Remains {
-    members,
-    links: links_among(members).filter(link => link != withdrawn),
-    matches: in_order(matches_among(members).filter(pair => pair != withdrawn)),
-    prohibitions: prohibitions_by_member(find_root(withdrawn.lower)),
+  links = links_among(members).filter(link => link != withdrawn)
+  others = in_order(matches_among(members).filter(pair => pair != withdrawn))
+  prohibitions = prohibitions_by_member(find_root(withdrawn.lower))
+
+  // Without these steps, the proof takes over a minute.
+  prove every joins: List<Join> {
+    every declared: List<Pair> {
+      if reads_fit(joins, declared) {
+        (every document: Int {
+          members.has(document) == are_joined(joins, document, withdrawn.lower)
+        }) and are_links_among(links, members, joins)
+      }
+    }
   }
+
+  prove every joins: List<Join> {
+    every declared: List<Pair> {
+      if reads_fit(joins, declared) {
+        every link in links { members.has(link.lower) }
+      }
+    }
+  }
+
+  prove every matches: List<Pair> {
+    if partners_fit(matches) {
+      every pair: Pair {
+        others.has(pair) == (matches.has(pair) and pair != withdrawn and members.has(pair.lower))
+      }
+    }
+  }
+
+  Remains { members, links, matches: others, prohibitions }
 }
 
 fn links_among(members: [Int]) -> List<Pair> {
