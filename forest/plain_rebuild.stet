@@ -117,7 +117,7 @@ pub fn Plain.rejoin_all(
   joins
 }
 
-fn Plain.find_root(
+pub fn Plain.find_root(
   self,
   document: Id,
   joins: ProofOnly<List<Join>>,

@@ -5,7 +5,7 @@
 // and relies only on facts that no other step can undo without changing a version. So threads can
 // take turns in any order.
 
-part proved_withdrawal
+part proved_rejection, proved_withdrawal
 
 import ../families { Families, Nodes }
 import ./corrections { Remains }
@@ -17,6 +17,7 @@ import ./node { Id, have_match, have_same_versions }
 import ./plain { Plain }
 import ./prohibitions { Pair, is_among }
 import ./rings
+import ./routes { has_route }
 import ./search { Roots }
 import ./stamps { Stamp }
 
