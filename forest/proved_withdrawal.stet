@@ -46,10 +46,7 @@ pub fn State.withdraw_link(edit self, pair: Pair, remains: Remains) {
   }
 
   @plain.remove_match_of(pair, @joins, @declared)
-  proof history.merged_documents_are_joined(was)
-  prove every member in remains.members { @has(member) } by {
-    history.groups_stay_in_range(was, @plain.nodes.size, member)
-  }
+  prove every member in remains.members { @has(member) }
 
   left = @plain.dissolve(pair, remains, @joins, @declared, proof_only(standing))
   pairs = remains.links + remains.matches
@@ -59,6 +56,8 @@ pub fn State.withdraw_link(edit self, pair: Pair, remains: Remains) {
 
   now = @plain.rejoin_all(pairs, remains.members, @joins, left, @declared)
   prove every join in left { is_among(join, standing) }
+
+  // The withdrawn link no longer holds anything together.
   prove every join in now { is_among(join, standing) }
   prove every other in @declared { not are_joined(now, other.lower, other.higher) } by {
     if not remains.members.has(other.higher) {

@@ -75,9 +75,6 @@ pub proof fn routes_stay_in_their_group(all: [Pair], own: [Pair], members: [Int]
 
 proof fn matches_are_routes(matches: [Pair]) {
   claim every pair in matches { has_route(matches, pair) }
-
-  history.merged_documents_are_joined(as_joins(matches))
-  prove every at, pair in matches { as_joins(matches)[at] == as_join(pair) }
 }
 
 proof fn joined_by_more(few: [Join], more: [Join], document: Int) {
