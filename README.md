@@ -31,6 +31,7 @@ fn main() {
 | `merge(a, b)` | Returns `:joined` or `:already_together`, and remembers two different documents as a match. Or it fails with the `Prohibition` responsible. |
 | `keep_apart(a, b)` | Declares two documents separate, or fails with `AlreadyTogether`. |
 | `withdraw(a, b)` | Takes back a match. Returns `:split` or `:still_together`, or fails with `NotAMatch`. |
+| `reject(a, b)` | Withdraws a match and declares its documents separate, in one step. It fails with `NotAMatch`, or with `AlreadyTogether` if other matches also lead from one to the other. |
 | `lift(a, b)` | Takes back a prohibition, or fails with `NotAProhibition`. It merges nothing. |
 | `are_together(a, b)` | Says whether two documents share a group. |
 | `group_of(a)` | Lists one group, in ascending order. |
@@ -58,27 +59,28 @@ with Families = families.new(4) {
   Console.print("{families.matches_of(3).map(pair => (pair.first, pair.second))}")
   // [(0, 1), (1, 2), (2, 3)]
 
-  if families.withdraw(2, 1) is :split {
-    Console.print("{families.groups()}")  // [[0, 1], [2, 3]]
+  // This also declares the two separate, so a scanner that reports the match again is refused.
+  families.reject(2, 1)
+  Console.print("{families.groups()}")  // [[0, 1], [2, 3]]
 
-    // Without this, a scanner that reports the match again would join them again.
-    families.keep_apart(1, 2)
-  }
-
-  // A prohibition can be taken back too.
+  // A prohibition can be taken back too. That doesn't bring the match back.
   families.lift(1, 2)
   Console.print("{families.prohibitions_of(3)}")  // []
 }
 ```
 
-If other matches still lead from one document to the other, the answer is `:still_together`, and `chain` then shows which matches to look at next.
+**If other matches also lead from one document to the other, the two can't be kept apart.** `reject` then fails with `AlreadyTogether`, and the match still stands. Find those routes with `matches_of`, withdraw a false match on each, and try again.
+
+`withdraw` takes back a match without prohibiting anything, so a scanner may report it again. If it answers `:still_together`, `chain` shows which matches to look at next.
 
 ## How it works
 A merge finds both roots, locks them and its two documents in a fixed order, rechecks them, and puts the smaller group under the larger. Each prohibition is filed with both of its groups, so the merge is refused just when the two roots share one. A merge records its members and its link in the two roots alone, which lets `group_of` and `chain` work without keeping a group locked. Each match is filed with its lower document.
 
 Withdrawing a match that isn't a link only removes it. Withdrawing a link takes its group apart and joins it up again, by the other links first and then by the matches in order. That gives each member a new version. A call that finds its documents' versions changed starts again, and a reader's second try holds every lock, so that it needs no third.
 
-Three things can make unrelated calls wait, though none ever changes an answer. Stet's runtime spreads the documents over a fixed number of real locks (256, as measured), so two roots share one if their numbers differ by a multiple of that. `groups()` holds every lock while it copies one number for each document. And so do `withdraw`, `lift`, `matches_of`, `prohibitions_of` and a reader's second try, while they work on their groups.
+A rejection first works out, on a copy of the group's other matches, whether they connect its pair. If they don't, it withdraws the link and files the prohibition before it lets go of any lock.
+
+Three things can make unrelated calls wait, though none ever changes an answer. Stet's runtime spreads the documents over a fixed number of real locks (256, as measured), so two roots share one if their numbers differ by a multiple of that. `groups()` holds every lock while it copies one number for each document. And so do `withdraw`, `reject`, `lift`, `matches_of`, `prohibitions_of` and a reader's second try, while they work on their groups.
 
 ## Speed
 These are the seconds that 20 million calls took on 10 million documents, on four cores. One call in 100 was a prohibition. To measure your own, run `stet build bench/main.stet -o tmp/bench && tmp/bench 10000000`.
@@ -99,19 +101,23 @@ Corrections take time in proportion to their groups, and other calls wait for th
 | The group | The call | ms |
 |-|-|-:|
 | A million documents, each matched with the next | `withdraw`, which splits it in half | 410 |
+| | `reject`, which does too | 490 |
 | | `matches_of` | 76 |
-| A million documents, 2 million random matches and 10,000 prohibitions | `withdraw`, of a link | 800 |
+| A million documents, 2 million random matches and 10,000 prohibitions | `withdraw`, of a link | 890 |
 | | `withdraw`, of any other match | 0.006 |
-| | `matches_of` | 120 |
+| | `reject`, of a link | 1,170 |
+| | `reject`, of a link that has another route | 510 |
+| | `matches_of` | 140 |
 | | `prohibitions_of` | 0.07 |
 | | `lift` | 0.008 |
-| Two documents | `merge` and `withdraw`, 10,000 times each | 63 |
+| Two documents | `merge` and `withdraw`, 10,000 times each | 73 |
+| | `merge`, `reject` and `lift`, 10,000 times each | 130 |
 
-**A thread that withdraws links nonstop slows the others badly.** The locks aren't taken in turn, so it often gets them back before a waiting call does. In test/whole_withdrawals.stet, a reader's call waits out dozens of withdrawals.
+**A thread that withdraws or rejects links nonstop slows the others badly.** The locks aren't taken in turn, so it often gets them back before a waiting call does. In test/whole_withdrawals.stet, a reader's call waits out dozens of withdrawals.
 
 Listing a million documents takes about 25 ms. The first try at merging two groups takes time in proportion to the shorter list of prohibitions, and a refusal is then remembered. An accepted merge copies the smaller group's prohibitions.
 
-Memory peaks at about 140 bytes a document, where it was 100 before matches were remembered. That has room for each document's first four matches with higher documents, and a further one adds about 40 bytes. Repeating a match adds nothing. A prohibition between two groups that had none adds about 360 bytes, and withdrawing a link needs working space in proportion to its group.
+Memory peaks at about 140 bytes a document, where it was 100 before matches were remembered. That has room for each document's first four matches with higher documents, and a further one adds about 40 bytes. Repeating a match adds nothing. A prohibition between two groups that had none adds about 360 bytes, and withdrawing or rejecting a link needs working space in proportion to its group.
 
 **Thousands of groups that are all kept apart from each other are slow.** On one thread, trying to merge every pair of 1,000 such groups took 4 s, and of 2,000 took about 30 s. The time grows as the cube of their number.
 
@@ -124,27 +130,28 @@ Memory peaks at about 140 bytes a document, where it was 100 before matches were
 - A prohibition is refused just when its documents are already joined.
 - `withdraw` succeeds just for a standing match, and `lift` just for a standing prohibition. Each removes that pair and no other, and a failure names the pair as it was given.
 - `withdraw` answers `:split` just when it leaves its documents in different groups. It moves no other group, and each prohibition goes with the document that it names.
+- `reject` succeeds just for a standing match whose documents no other standing matches connect. It then removes that match and no other, and adds just that prohibition, so the pair's merges are refused until it's lifted. Otherwise it changes nothing at all, and its failure gives the right reason and names the pair as it was given.
 - A refused call changes no group, match or prohibition, and nor does one that only reads.
-- `groups()` lists each document exactly once and in order, with just the documents that standing matches lead to. `group_of` does the same for one group, if nothing is merged or withdrawn during the call.
+- `groups()` lists each document exactly once and in order, with just the documents that standing matches lead to. `group_of` does the same for one group, if nothing is merged, withdrawn or rejected during the call.
 - `matches_of` and `prohibitions_of` list just the group's standing pairs, in order, and no prohibition twice.
-- If nothing is withdrawn during the call, a chain leads from one document to the other by standing matches. Once `chain` knows that the two are together, in a group of n, it looks for fewer than n links, and reads at most 2n + 1 records for each. It's these counts that are proved. They mean that it ends, since each pass of its loops reads a record, finds a link or crosses one.
+- If nothing is withdrawn or rejected during the call, a chain leads from one document to the other by standing matches. Once `chain` knows that the two are together, in a group of n, it looks for fewer than n links, and reads at most 2n + 1 records for each. It's these counts that are proved. They mean that it ends, since each pass of its loops reads a record, finds a link or crosses one.
 - Repeating a match leaves its document's record of matches exactly as it was.
 - A tree's depth is at most log2 of the number of its members.
-- No step that changes a node panics, unless memory runs out or it fails the run-time check of its locks, below. That leaves out the reading that the corrections and a reader's second try do while they hold every lock, which is only tested.
+- No step that changes a node panics, unless memory runs out or it fails the run-time check of its locks, below. That leaves out the reading that the corrections and a reader's second try do while they hold every lock, and a rejection's search for another route. Those are only tested not to panic.
 
 **Where the proofs stop.** A step is an `atomic` block, or one operation on a node. The proofs have two halves:
-- forest/proved.stet and proved_withdrawal.stet run each step's real code on real nodes, in a plain list with no locks. From any state that steps can leave, they prove what the step answers and that the rules still hold. A correction is proved stage by stage. The loop that joins a group up again, with its search for roots, is proved on a copy in plain_rebuild.stet, and the real loop's claims say which calls it makes.
-- The claims in families.stet, and in forest/'s forest.stet, search.stet, listing.stet, chains.stet, stamps.stet, corrections.stet and corrections_rebuild.stet, cover the code between the steps and stages. If the steps give such answers, a call gives each step what it needs, and returns the right result.
+- forest/proved.stet, proved_withdrawal.stet and proved_rejection.stet run each step's real code on real nodes, in a plain list with no locks. From any state that steps can leave, they prove what the step answers and that the rules still hold. A correction is proved stage by stage. The loop that joins a group up again, with its search for roots, is proved on a copy in plain_rebuild.stet, and the real loop's claims say which calls it makes.
+- The claims in families.stet, and in forest/'s forest.stet, search.stet, listing.stet, chains.stet, stamps.stet, routes.stet, corrections.stet and corrections_rebuild.stet, cover the code between the steps and stages. If the steps give such answers, a call gives each step what it needs, and returns the right result.
 
-The prover checks each half, and that a later merge can't spoil a pointer or a record that was read. It also checks that a withdrawal gives a new version to every document that it moves, and that a step changes nothing on an old version. It doesn't check that the halves fit together, or that the copied loop is like the real one, so compare them when you change either. forest/history.stet defines what a group is.
+The prover checks each half, and that a later merge can't spoil a pointer or a record that was read. It also checks that a withdrawal or a rejection gives a new version to every document that it moves, and that a step changes nothing on an old version. It doesn't check that the halves fit together, or that the copied loop is like the real one, so compare them when you change either. forest/history.stet defines what a group is.
 
 The claims on `start_collection`, in forest/proved.stet, cover the list of nodes that a `with` makes. The prover can't follow that list behind its locks, so the last step is only tested, below.
 
 **Only tested:**
-- The locking: that each step is whole, so that no answer shows half a merge or half a withdrawal, that threads never deadlock, and that a call takes effect at one moment. tests/ compares every answer with a plain model, for generated calls on one thread and for simulated races. In a race, some order of the calls, one at a time, has to explain all of the answers. test/stress.stet checks the answers that eight real threads get, on up to a million documents. In test/whole_merges.stet, three real threads read while a fourth merges, and each answer has to have been true at one moment. test/whole_withdrawals.stet does the same while a match is withdrawn and merged again, and in test/corrections.stet eight real threads make decisions and take them back.
-- By the same tests: that searches, retries and listings end, that a chain visits no document twice, that `group_of`, a false from `are_together` and a none from `chain` are right during other threads' merges, and that every reader is right during their withdrawals.
+- The locking: that each step is whole, so that no answer shows half a merge, a withdrawal or a rejection, that threads never deadlock, and that a call takes effect at one moment. tests/ compares every answer with a plain model, for generated calls on one thread and for simulated races. In a race, some order of the calls, one at a time, has to explain all of the answers. test/stress.stet checks the answers that eight real threads get, on up to a million documents. In test/whole_merges.stet, three real threads read while a fourth merges, and each answer has to have been true at one moment. test/whole_withdrawals.stet does the same while a match is withdrawn and merged again. In test/whole_rejections.stet a scanner repeats a match that a reviewer keeps rejecting, and in test/corrections.stet eight real threads make decisions and take them back.
+- By the same tests: that searches, retries and listings end, that a chain visits no document twice, that `group_of`, a false from `are_together` and a none from `chain` are right during other threads' merges, and that every reader is right during their withdrawals and rejections.
 - By the model, and the cases in families.tests: which match takes a withdrawn link's place, that no other link changes, and that no match is listed twice.
-- That a withdrawal's time doesn't go with the size of the collection (test/large.stet).
+- That a withdrawal's or a rejection's time doesn't go with the size of the collection (test/large.stet).
 - That the whole list of nodes is put behind the locks, and that each document's number then reaches its own node. The largest count that's checked is 20,000,000, where test/large.stet tries every document.
 - That other groups can be merged and read while one is locked (test/unrelated.stet).
 - That `groups()` holds up merges only while it copies (test/listing.stet).
