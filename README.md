@@ -122,24 +122,29 @@ Memory peaks at about 140 bytes a document, where it was 100 before matches were
 **Thousands of groups that are all kept apart from each other are slow.** On one thread, trying to merge every pair of 1,000 such groups took 4 s, and of 2,000 took about 30 s. The time grows as the cube of their number.
 
 ## What's proved and what's tested
-**Proved,** for any number of documents and calls, given that the locks keep each step whole, and that the proofs' two halves fit together (see below):
+The proofs are for any number of documents and calls. They work a step at a time, where a step is an `atomic` block or one operation on a document's node. They take three things for granted, which are only tested:
+- The locks keep each step whole.
+- The proofs of the steps fit those of the code between them (see "Where the proofs stop").
+- The helpers that look up roots and links, or read a group for `withdraw` or `reject`, change no group, match or prohibition. So where a rule below says that a call changes nothing else, that's proved for all of the call but those helpers.
+
+**Proved:**
 - At every count that `new` accepts, up to 4,294,967,295, a `with` makes a fresh node for each document.
 - Two documents share a group just when standing matches lead from one to the other.
 - Two documents under a standing prohibition never share a group.
-- A merge is refused just when a standing prohibition lies between its two groups, and the refusal names such a prohibition. An accepted merge of two documents leaves their match, and carries over every member and prohibition.
+- A merge is refused just when a standing prohibition lies between its two groups, and the refusal names such a prohibition. An accepted merge of two different documents records their match, and carries over every member and prohibition.
 - A prohibition is refused just when its documents are already joined.
 - `withdraw` succeeds just for a standing match, and `lift` just for a standing prohibition. Each removes that pair and no other, and a failure names the pair as it was given.
 - `withdraw` answers `:split` just when it leaves its documents in different groups. It moves no other group, and each prohibition goes with the document that it names.
-- `reject` succeeds just for a standing match whose documents no other standing matches connect. It then removes that match and no other, and adds just that prohibition, so the pair's merges are refused until it's lifted. Otherwise it changes nothing at all, and its failure gives the right reason and names the pair as it was given.
-- A refused call changes no group, match or prohibition, and nor does one that only reads.
+- `reject` succeeds just for a standing match whose documents no other standing matches connect. It then removes just that match and adds just that prohibition, so the pair's merges are refused until it's lifted. A failure gives the right reason, and names the pair as it was given.
+- A call that fails changes no group, match or prohibition, and nor does one that only reads.
 - `groups()` lists each document exactly once and in order, with just the documents that standing matches lead to. `group_of` does the same for one group, if nothing is merged, withdrawn or rejected during the call.
 - `matches_of` and `prohibitions_of` list just the group's standing pairs, in order, and no prohibition twice.
-- If nothing is withdrawn or rejected during the call, a chain leads from one document to the other by standing matches. Once `chain` knows that the two are together, in a group of n, it looks for fewer than n links, and reads at most 2n + 1 records for each. It's these counts that are proved. They mean that it ends, since each pass of its loops reads a record, finds a link or crosses one.
-- Repeating a match leaves its document's record of matches exactly as it was.
-- A tree's depth is at most log2 of the number of its members.
-- No step that changes a node panics, unless memory runs out or it fails the run-time check of its locks, below. That leaves out the reading that the corrections and a reader's second try do while they hold every lock, and a rejection's search for another route. Those are only tested not to panic.
+- If nothing is withdrawn or rejected during the call, a chain leads from one document to the other by standing matches. And once `chain` has found the two together, in a group of n, it needs at most n searches of 2n + 1 reads each. That shows that it ends, and not that it's fast.
+- Repeating a match adds nothing to the stored matches.
+- A group of n documents is a tree of depth at most log2(n).
+- The steps that change the collection don't panic, unless memory runs out or the run-time check of their locks fails (see the last line). The code that searches and lists, even inside a withdrawal or a rejection, is only tested not to panic.
 
-**Where the proofs stop.** A step is an `atomic` block, or one operation on a node. The proofs have two halves:
+**Where the proofs stop.** The proofs have two halves:
 - forest/proved.stet, proved_withdrawal.stet and proved_rejection.stet run each step's real code on real nodes, in a plain list with no locks. From any state that steps can leave, they prove what the step answers and that the rules still hold. A correction is proved stage by stage. The loop that joins a group up again, with its search for roots, is proved on a copy in plain_rebuild.stet, and the real loop's claims say which calls it makes.
 - The claims in families.stet, and in forest/'s forest.stet, search.stet, listing.stet, chains.stet, stamps.stet, routes.stet, corrections.stet and corrections_rebuild.stet, cover the code between the steps and stages. If the steps give such answers, a call gives each step what it needs, and returns the right result.
 
@@ -149,8 +154,8 @@ The claims on `start_collection`, in forest/proved.stet, cover the list of nodes
 
 **Only tested:**
 - The locking: that each step is whole, so that no answer shows half a merge, a withdrawal or a rejection, that threads never deadlock, and that a call takes effect at one moment. tests/ compares every answer with a plain model, for generated calls on one thread and for simulated races. In a race, some order of the calls, one at a time, has to explain all of the answers. test/stress.stet checks the answers that eight real threads get, on up to a million documents. In test/whole_merges.stet, three real threads read while a fourth merges, and each answer has to have been true at one moment. test/whole_withdrawals.stet does the same while a match is withdrawn and merged again. In test/whole_rejections.stet a scanner repeats a match that a reviewer keeps rejecting, and in test/corrections.stet eight real threads make decisions and take them back.
-- By the same tests: that searches, retries and listings end, that a chain visits no document twice, that `group_of`, a false from `are_together` and a none from `chain` are right during other threads' merges, and that every reader is right during their withdrawals and rejections.
-- By the model, and the cases in families.tests: which match takes a withdrawn link's place, that no other link changes, and that no match is listed twice.
+- By the same tests: that searches, retries and listings end, that a chain visits no document twice, that `group_of`, a false from `are_together` and a none from `chain` are right during other threads' merges, and that every reader is right during their withdrawals and rejections. Nothing bounds a call's wait, though: while another thread withdraws or rejects links nonstop, a `chain` or `group_of` in a large group can wait until it stops.
+- By the model, and the cases in families.tests: that the helpers above change nothing, which match takes a withdrawn link's place, that no other link changes, and that no match is listed twice.
 - That a withdrawal's or a rejection's time doesn't go with the size of the collection (test/large.stet).
 - That the whole list of nodes is put behind the locks, and that each document's number then reaches its own node. The largest count that's checked is 20,000,000, where test/large.stet tries every document.
 - That other groups can be merged and read while one is locked (test/unrelated.stet).
