@@ -34,3 +34,28 @@ cat >> src/main.stet <<'END'
 fn force_merge() { families.Nodes.set_shortcut(2, 0, 1) }
 END
 stet check 2>&1 | grep 'not-listed: `Nodes` is marked `internal`'
+
+echo "Inside a collection of 4, it can't supply a count of its own."
+cat > src/main.stet <<'END'
+import firm/families { Families }
+
+type Own { count: Size }
+
+Own is Families {
+  fn document_count(self) -> Size { @count }
+}
+
+fn main() {
+  with Families = families.new(4) {
+    with Families = Own { count: 8 } { _ = families.merge(2, 4) catch e { Console.print("{e}") } }
+    for count in [8, 2] {
+      with Families = Own { count } { Console.print("{families.groups()}") }
+    }
+  }
+}
+END
+answers=$(stet run src/main.stet 2>&1) || true
+echo "$answers"
+echo "$answers" | grep -q 'error: provider-mismatch' || [ "$answers" = "there is no document 4
+[[0], [1], [2], [3]]
+[[0], [1], [2], [3]]" ]
