@@ -13,7 +13,7 @@
 7. Threads never deadlock, and a merge asks for no locks outside its own two groups.
 8. Trees stay shallow in any order of merges and corrections: each level takes twice the members.
 9. `groups()` holds up merges only while it copies the pointers.
-10. However large the collection, no document is ever taken for another.
+10. No document is ever taken for another, however large the collection and whatever the importing program supplies.
 11. The time to withdraw, reject, lift, or list matches or prohibitions goes with the groups concerned, and not with the collection.
 12. Repeating a match adds no memory.
 13. Once a match has been rejected, every merge of its two documents is refused until that prohibition is lifted.

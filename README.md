@@ -23,7 +23,7 @@ fn main() {
 }
 ```
 
-**All reviewers and scanners of one collection have to work inside one `with`.** Each `with` starts a new, empty collection, even from the same value. So a thread that writes its own doesn't see the others' prohibitions, and can merge documents that must stay apart, with no error.
+**All reviewers and scanners of one collection have to work inside one `with`.** Each `with` starts a new, empty collection, even from the same value. So a thread that writes its own doesn't see the others' prohibitions, and can merge documents that must stay apart, with no error. Only `new` can provide `Families`: a program that supplies a type of its own doesn't build.
 
 | Call | What it does |
 |-|-|
@@ -160,7 +160,7 @@ The claims on `start_collection`, in forest/proved.stet, cover the list of nodes
 - That the whole list of nodes is put behind the locks, and that each document's number then reaches its own node. The largest count that's checked is 20,000,000, where test/large.stet tries every document.
 - That other groups can be merged and read while one is locked (test/unrelated.stet).
 - That `groups()` holds up merges only while it copies (test/listing.stet).
-- That a program can add the package and list its ports, but can't change the nodes itself (test/importer.sh).
+- That a program can add the package and list its ports, but can't change the nodes itself (test/importer.sh) or supply a collection of its own (test/own_provider.sh).
 - That searches leave shortcuts (forest/depth.tests), and that long lists of prohibitions aren't searched again and again (families.tests).
 
 **Checked at run time:** each document's number, and that an `atomic` block uses only the nodes that it has locked.

@@ -16,7 +16,14 @@ pub const max_documents = 0xffff_ffff
 // threads, as in `with Families = families.new(1000) { cores.each(4, scan) }`.
 pub port Families {
   document_count() pure -> Size
+
+  // What numbers are checked against. `internal` doesn't stop an importer from answering an
+  // operation, but it can't name or make an Extent. So only a Collection can provide this port.
+  internal extent() pure -> Extent
 }
+
+// How many documents the nodes were made for.
+internal type Extent { internal readonly count: Size }
 
 // The forest, which is provided along with Families. The first argument of each operation is the
 // document whose node answers it. Importers can't call it, but have to name it in their `uses`
@@ -30,6 +37,7 @@ pub Collection is Families {
   with Nodes = node.singletons(@document_count)
 
   fn document_count(self) -> Size { @document_count }
+  fn extent(self) -> Extent { Extent { count: @document_count } }
 }
 
 pub type Link = chains.Link
@@ -227,12 +235,12 @@ pub fn group_of(document: Int) -> List<Int> fails UnknownDocument uses Families,
 // holds up every merge while it copies one number for each document.
 pub fn groups() -> List<List<Int>> uses Families, Nodes {
   claim any listing.groups(count) returned listed {
-    count == Families.document_count() and listed == result
+    count == Families.extent().count and listed == result
   }
 
   claim never uses Nodes except [listing.groups]
 
-  listing.groups(Families.document_count())
+  listing.groups(Families.extent().count)
 }
 
 // Returns the links that lead from one document to the other, or none if they're in different
@@ -290,7 +298,7 @@ pub fn prohibitions_of(document: Int) -> List<Prohibition> fails UnknownDocument
   pairs.map(pair => Prohibition { first: pair.lower, second: pair.higher })
 }
 
-spec fn is_known(document: Int) -> Bool { 0 <= document < Families.document_count() }
+spec fn is_known(document: Int) -> Bool { 0 <= document < Families.extent().count }
 
 spec fn is_pair_of(pair: Pair, first: Int, second: Int) -> Bool {
   is_known(first)
@@ -301,6 +309,6 @@ spec fn is_pair_of(pair: Pair, first: Int, second: Int) -> Bool {
 
 // A port's keys wrap around, so a number that wasn't checked here would reach another document.
 fn id_of(document: Int) -> Id {
-  if not 0 <= document < Families.document_count() { fail UnknownDocument { document } }
+  if not 0 <= document < Families.extent().count { fail UnknownDocument { document } }
   Id(document)
 }

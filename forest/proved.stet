@@ -87,7 +87,7 @@ pub fn start_collection(document_count: Int) -> Size {
     }
   }
 
-  with Families = families.new(document_count) { Families.document_count() }
+  with Families = families.new(document_count) { Families.extent().count }
 }
 
 // The next six only read. The searches, listings and chains are proved for answers like theirs.
