@@ -68,3 +68,13 @@ pub fn Model.withdraw(edit self, withdrawn: (Int, Int)) {
   bridges = @matches.filter(((one, other)) => not linked.are_together(one, other))
   if bridges.min() is some(first) { @links.push(first) }
 }
+
+// The other links stay links. Then each match that still bridges a gap becomes one, in order.
+pub fn Model.withdraw_all(edit self, withdrawn: [(Int, Int)]) {
+  @matches.retain(pair => not withdrawn.has(pair))
+  @links.retain(pair => not withdrawn.has(pair))
+  for (one, other) in @matches.sorted() {
+    linked = Model { matches: @links }
+    if not linked.are_together(one, other) { @links.push((one, other)) }
+  }
+}

@@ -174,6 +174,29 @@ test "nobody sees a trace of a rejection that fails" {
   ])
 }
 
+// Each of 0, 1 and 2 is matched with both of the others.
+const ring: List<Request> = [:merge(0, 1), :merge(1, 2), :merge(0, 2)]
+
+test "a scanner can't keep a document in a ring while its matches are rejected" {
+  race(ring, [[:reject_all([(0, 1), (0, 2)]), :group_of(0)], ring, [:merge(2, 0)]])
+}
+
+test "nobody sees part of a list, even in different groups" {
+  race(ring + [:merge(3, 4)], [
+    [:reject_all([(4, 3), (0, 1), (0, 2)])],
+    [:are_together(3, 4), :prohibitions_of(0), :chain(1, 2)],
+    [:matches_of(1), :group_of(4), :groups],
+  ])
+}
+
+test "of two lists that share a match, one is rejected whole and the other not at all" {
+  race(path + [:merge(4, 5)], [
+    [:reject_all([(0, 1), (1, 2)])],
+    [:reject_all([(4, 5), (2, 1)])],
+    [:merge(0, 3)],
+  ])
+}
+
 type Script = List<Request> where it.size <= 4
 
 test "any three threads agree with the model" (setup: Script, a: Script, b: Script, c: Script) {

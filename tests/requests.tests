@@ -9,6 +9,8 @@ pub const document_count = 8
 
 pub type Document = Int where 0 <= it < document_count
 
+pub type Pairs = List<(Document, Document)>
+
 pub type Request =
   | merge(Document, Document)
   | keep_apart(Document, Document)
@@ -18,19 +20,34 @@ pub type Request =
   | chain(Document, Document)
   | withdraw(Document, Document)
   | reject(Document, Document)
+  | reject_all(Pairs)
   | lift(Document, Document)
   | matches_of(Document)
   | prohibitions_of(Document)
 
 // Two documents that are drawn at random are seldom a match or a prohibition. So a step can also
-// take back the pair of an earlier one, reject it or repeat it.
-pub type Step = new(Request) | merge(Document, Document) | take_back(u8) | reject(u8) | repeat(u8)
+// take back the pair of an earlier one, reject it or repeat it. Or it can reject a list of them:
+// either any few, or all that cross the edge of some set of documents.
+pub type Step =
+  | new(Request)
+  | merge(Document, Document)
+  | take_back(u8)
+  | reject(u8)
+  | repeat(u8)
+  | reject_some(List<u8>)
+  | cut_off(List<Document>)
+
+// Returns the pairs that have just one of their documents inside.
+pub fn crossing(pairs: Pairs, inside: [Document]) -> Pairs {
+  pairs.filter(((first, second)) => inside.has(first) != inside.has(second))
+}
 
 // Turns steps into requests, which follow the `earlier` ones.
 pub fn requests_for(steps: [Step], earlier: [Request] = []) -> List<Request> {
   var requests = List<Request>()
   for step in steps {
     decisions = (earlier + requests).filter(is_decision)
+    merged = decisions.filter_map(merged_pair)
     match step {
       :new(request) => requests.push(request)
       :merge(first, second) => requests.push(:merge(first, second))
@@ -38,6 +55,10 @@ pub fn requests_for(steps: [Step], earlier: [Request] = []) -> List<Request> {
       :take_back(choice) => requests.push(opposite_of(decisions[choice % decisions.size]))
       :reject(choice) => requests.push(rejection_of(decisions[choice % decisions.size]))
       :repeat(choice) => requests.push(decisions[choice % decisions.size])
+      :reject_some(_) if merged.is_empty() => {}
+      :reject_some(choices) =>
+        requests.push(:reject_all(choices.map(choice => merged[choice % merged.size])))
+      :cut_off(inside) => requests.push(:reject_all(crossing(merged, inside)))
     }
   }
 
@@ -46,6 +67,10 @@ pub fn requests_for(steps: [Step], earlier: [Request] = []) -> List<Request> {
 
 fn is_decision(request: Request) -> Bool {
   request is :merge(_, _) | :keep_apart(_, _) | :reject(_, _)
+}
+
+fn merged_pair(request: Request) -> (Document, Document)? {
+  if request is :merge(first, second) { (second, first) } else { none }
 }
 
 fn opposite_of(decision: Request) -> Request {
@@ -107,6 +132,17 @@ fn perform_or_fail(request: Request) -> Answer uses families.Families, families.
     :withdraw(first, second) => :withdrawn(families.withdraw(first, second))
     :reject(first, second) => {
       families.reject(first, second)
+      :rejected
+    }
+    :reject_all(pairs) => {
+      // This is what README.md advises.
+      for (first, second) in pairs {
+        families.reject(first, second) catch families.AlreadyTogether(_) {
+          _ = families.withdraw(first, second)
+        }
+      }
+
+      for (first, second) in pairs { families.keep_apart(first, second) }
       :rejected
     }
     :lift(first, second) => {
@@ -174,6 +210,26 @@ pub fn fits(edit model: Model, request: Request, answer: Answer) -> Bool {
       }
 
       after.prohibitions.push_unique(ordered(first, second))
+      model = after
+      answer == :rejected
+    }
+    :reject_all(pairs) => {
+      for (first, second) in pairs {
+        if not model.matches.has(ordered(first, second)) {
+          return answer == :not_a_match(families.NotAMatch { first, second })
+        }
+      }
+
+      rejected = pairs.map(((first, second)) => ordered(first, second))
+      var after = copy model
+      after.withdraw_all(rejected)
+      for (first, second) in pairs {
+        if after.are_together(first, second) {
+          return answer == :too_late(families.AlreadyTogether { first, second })
+        }
+      }
+
+      for pair in rejected { after.prohibitions.push_unique(pair) }
       model = after
       answer == :rejected
     }

@@ -1,6 +1,8 @@
 import families { Families }
 import ./model { Model }
-import ./requests { Request, Step, audit, document_count, perform_and_check, requests_for }
+import ./requests {
+  Document, Pairs, Request, Step, audit, crossing, document_count, perform_and_check, requests_for,
+}
 
 test "one thread's answers agree with the model" (steps: List<Request>) {
   with Families = families.new(document_count) {
@@ -13,5 +15,22 @@ test "so do those of one that often takes its decisions back" (steps: List<Step>
   with Families = families.new(document_count) {
     var model = Model {}
     perform_and_check(edit model, requests_for(steps) + audit())
+  }
+}
+
+// `extra` can leave a match in the list with another route, or put a pair there that's no match.
+test "so do those of one that cuts any documents off from the rest" (
+  merged: Pairs,
+  inside: List<Document>,
+  extra: (Document, Document)?,
+) {
+  var pairs = crossing(merged, inside)
+  if extra is some(pair) { pairs.insert(pairs.size / 2, pair) }
+
+  var calls = merged.map(((first, second)) => Request.merge(first, second))
+  calls.push(:reject_all(pairs))
+  with Families = families.new(document_count) {
+    var model = Model {}
+    perform_and_check(edit model, calls + audit())
   }
 }
