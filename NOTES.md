@@ -1,7 +1,7 @@
 # Notes
 
 ## Open questions
-- **What should rejecting a match do if other standing matches still lead from one of its documents to the other?** The ticket doesn't say. A prohibition there would break rules 1 and 3, and the ticket has every other match stand. So for now the rejection fails with `AlreadyTogether`, naming the pair as it was given, and changes nothing: the false match stands too. The reviewer has to withdraw a match on each other route first.
+None.
 
 ## Rules that must always hold
 1. Two documents under a standing prohibition never share a group.
@@ -14,15 +14,20 @@
 8. Trees stay shallow in any order of merges and corrections: each level takes twice the members.
 9. `groups()` holds up merges only while it copies the pointers.
 10. No document is ever taken for another, however large the collection and whatever the importing program supplies.
-11. The time to withdraw, reject, lift, or list matches or prohibitions goes with the groups concerned, and not with the collection.
+11. The time to withdraw, reject, lift, or list matches or prohibitions goes with the groups concerned and any list that's given, and not with the collection.
 12. Repeating a match adds no memory.
 13. Once a match has been rejected, every merge of its two documents is refused until that prohibition is lifted.
 14. A rejection that fails changes nothing, not even a chain.
+15. A list is rejected whole or not at all, and no other call sees part of it.
 
 ## Other rules
 - Every accepted merge of two different documents is a match, even if they were already together. It counts once, in either order, and stands until it's withdrawn or rejected.
 - A withdrawal splits a group unless other standing matches lead from one of its documents to the other. Each prohibition goes with the document that it names.
 - A rejection withdraws a match and declares its two documents separate. The prohibition is an ordinary one. Lifting it doesn't bring the match back, but the match may then be reported again.
+- Rejecting a match whose pair has another route fails as already together, names the pair as it was given, and changes nothing.
+- A list of matches can be rejected at once. Its pairs may be in either order and from any groups. A repeated pair counts once, and an empty list succeeds.
+- A list fails for its first unknown document, or else for its first pair that's no standing match, or else as already together for its first pair that the matches outside it would still connect. A pair is named as it was given.
+- When a list is rejected, the links outside it stay links. Then each remaining match that still bridges a gap becomes a link, going by lower number and then by higher.
 - One call lifts a prohibition, however often it was declared. Lifting merges nothing.
 - Only a standing match can be withdrawn or rejected, and only a standing prohibition lifted. Each failure names the pair as it was given.
 - A merge is judged by the groups and prohibitions as they now are. Nothing that was withdrawn, lifted or refused counts against it.

@@ -167,19 +167,55 @@ pub fn withdraw(first: Int, second: Int) -> Withdrawn fails NotAMatch | UnknownD
 pub fn reject(first: Int, second: Int) fails NotAMatch | AlreadyTogether | UnknownDocument
     uses Families, Nodes {
   claim (fails UnknownDocument) == not (is_known(first) and is_known(second))
-  claim before corrections.reject(pair) { is_pair_of(pair, first, second) }
-  claim succeeds == (corrections.reject returned :rejected)
-  claim (fails NotAMatch) == (corrections.reject returned :not_a_match)
-  claim (fails AlreadyTogether) == (corrections.reject returned :has_other_route)
+  claim before reject_all(pairs) { pairs == [(first, second)] }
+  claim reject_all.calls.size == 1 and succeeds == (reject_all returned _)
+  claim (fails NotAMatch) == (corrections.reject returned :not_a_match(_))
+  claim (fails AlreadyTogether) == (corrections.reject returned :has_other_route(_))
   claim if fails NotAMatch(named) { named.first == first and named.second == second }
   claim if fails AlreadyTogether(named) { named.first == first and named.second == second }
+  claim never uses Nodes except [reject_all]
+
+  reject_all([(first, second)])
+}
+
+// Rejects every match in a list at one moment, or fails and rejects none. It fails for the first
+// unknown document, or else for the first pair that isn't a standing match, or else for the first
+// pair that the matches outside the list would still connect. Other calls wait while it works.
+pub fn reject_all(pairs: [(Int, Int)]) fails NotAMatch | AlreadyTogether | UnknownDocument
+    uses Families, Nodes {
+  claim (fails UnknownDocument) == not are_known(pairs)
+  claim if fails UnknownDocument(named) {
+    any at, pair in pairs {
+      are_known(pairs[..at])
+        and not is_known(named.document)
+        and named.document == if is_known(pair.0) { pair.1 } else { pair.0 }
+    }
+  }
+
+  claim before corrections.reject(asked) {
+    asked.size == pairs.size and every at, pair in pairs { is_pair_of(asked[at], pair.0, pair.1) }
+  }
+
+  claim succeeds == (corrections.reject returned :rejected)
+  claim (fails NotAMatch) == (corrections.reject returned :not_a_match(_))
+  claim (fails AlreadyTogether) == (corrections.reject returned :has_other_route(_))
+  claim if fails NotAMatch(named) {
+    last corrections.reject returned :not_a_match(at)
+      and pairs.get(at) == (named.first, named.second)
+  }
+
+  claim if fails AlreadyTogether(named) {
+    last corrections.reject returned :has_other_route(at)
+      and pairs.get(at) == (named.first, named.second)
+  }
+
   claim corrections.reject.calls.size <= 1
   claim never uses Nodes except [corrections.reject]
 
-  match corrections.reject(Pair(id_of(first), id_of(second))) {
+  match corrections.reject(pairs.map(((first, second)) => Pair(id_of(first), id_of(second)))) {
     :rejected => {}
-    :not_a_match => fail NotAMatch { first, second }
-    :has_other_route => fail AlreadyTogether { first, second }
+    :not_a_match(at) => fail NotAMatch { first: pairs[at].0, second: pairs[at].1 }
+    :has_other_route(at) => fail AlreadyTogether { first: pairs[at].0, second: pairs[at].1 }
   }
 }
 
@@ -299,6 +335,10 @@ pub fn prohibitions_of(document: Int) -> List<Prohibition> fails UnknownDocument
 }
 
 spec fn is_known(document: Int) -> Bool { 0 <= document < Families.extent().count }
+
+spec fn are_known(pairs: [(Int, Int)]) -> Bool {
+  every pair in pairs { is_known(pair.0) and is_known(pair.1) }
+}
 
 spec fn is_pair_of(pair: Pair, first: Int, second: Int) -> Bool {
   is_known(first)

@@ -205,6 +205,39 @@ test "a match can be rejected once no other route is left" with Families = new(4
   expect groups() == [[0, 1], [2], [3]] and prohibited_pairs(2) == [(0, 2), (2, 3)]
 }
 
+test "a list can reject matches that can't be rejected alone" with Families = new(4) {
+  expect merge(0, 1) == :joined and merge(0, 2) == :joined and merge(2, 3) == :joined
+  expect merge(1, 3) == :already_together and merge(1, 2) == :already_together
+  expect reject(2, 0) fails AlreadyTogether { first: 2, second: 0 }
+  reject_all([(2, 0), (0, 1), (1, 0)])
+  expect groups() == [[0], [1, 2, 3]] and prohibited_pairs(0) == [(0, 1), (0, 2)]
+  expect chain(1, 3) == links_through([1, 2, 3])
+}
+
+test "a list is rejected whole or not at all, and fails for its worst fault first"
+    with Families = new(6) {
+  expect merge(0, 1) == :joined and merge(1, 2) == :joined and merge(3, 4) == :joined
+  expect merge(0, 2) == :already_together
+  expect reject_all([(3, 4), (2, 0)]) fails AlreadyTogether { first: 2, second: 0 }
+  expect reject_all([(2, 0), (5, 3), (4, 5)]) fails NotAMatch { first: 5, second: 3 }
+  expect reject_all([(5, 3), (0, 6)]) fails UnknownDocument { document: 6 }
+  expect reject_all([(0, 1), (8, 7), (-1, 0)]) fails UnknownDocument { document: 8 }
+  reject_all([])
+  expect groups() == [[0, 1, 2], [3, 4], [5]] and chain(0, 2) == links_through([0, 1, 2])
+  for document in 0..6 { expect prohibited_pairs(document).is_empty() }
+  reject_all([(4, 3), (0, 1), (0, 2)])
+  expect groups() == [[0], [1, 2], [3], [4], [5]]
+}
+
+test "a prohibition between two of a list's groups stays with both" with Families = new(4) {
+  expect merge(0, 1) == :joined and merge(2, 3) == :joined
+  keep_apart(1, 2)
+  reject_all([(0, 1), (2, 3)])
+  expect prohibited_pairs(1) == [(0, 1), (1, 2)] and prohibited_pairs(2) == [(1, 2), (2, 3)]
+  expect merge(2, 1) fails Prohibition { first: 1, second: 2 }
+  expect merge(0, 3) == :joined
+}
+
 test "a document can have any number of matches" with Families = new(many) {
   set_time_limit(10s)
   for document in reverse 1..many { expect merge(document, 0) == :joined }
@@ -270,6 +303,8 @@ test "a number outside the collection is refused" with Families = new(3) {
   expect withdraw(document, 0) fails UnknownDocument(e) and e.document == document
   expect reject(0, document) fails UnknownDocument(e) and e.document == document
   expect reject(document, 0) fails UnknownDocument(e) and e.document == document
+  expect reject_all([(0, 1), (0, document)]) fails UnknownDocument(e) and e.document == document
+  expect reject_all([(document, 0)]) fails UnknownDocument(e) and e.document == document
   expect lift(0, document) fails UnknownDocument(e) and e.document == document
   expect lift(document, 0) fails UnknownDocument(e) and e.document == document
   expect matches_of(document) fails UnknownDocument(e) and e.document == document

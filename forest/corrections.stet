@@ -16,22 +16,19 @@ import ./search { Roots, find_root, pointers_are_current }
 import ./stamps { Stamp }
 
 pub type Withdrawn = split | still_together
-pub type Rejection = rejected | not_a_match | has_other_route
+
+// A refusal has the position of its pair in the list.
+pub type Rejection = rejected | not_a_match(Size) | has_other_route(Size)
 
 // Returns none, and changes nothing, if the pair isn't a standing match.
 pub fn withdraw(pair: Pair) -> Withdrawn? {
   claim before Nodes.has_match(lower, higher) { lower == pair.lower and higher == pair.higher }
   claim (result is not none) == (Nodes.has_match returned true)
-  claim before Nodes.remove_match(lower, higher) {
-    lower == pair.lower and higher == pair.higher and Nodes.has_match returned true
-  }
-
-  claim if result is not none {
-    Nodes.remove_match called and chains.is_link(pair) returned _
-  }
+  claim before remove_matches(removed) { removed == [pair] and Nodes.has_match returned true }
+  claim if result is not none { remove_matches called and chains.is_link(pair) returned _ }
 
   // It rebuilds the group just when the match was a link, and answers by what that leaves.
-  claim before remains_without(withdrawn) { withdrawn == pair and Nodes.remove_match returned _ }
+  claim before remains_without(withdrawn) { withdrawn == [pair] and remove_matches returned _ }
   claim before rebuild(remains) { last remains_without returned remains }
   claim rebuild.calls.size == if chains.is_link(pair) returned true { 1 } else { 0 }
   claim (result is some(:split))
@@ -39,7 +36,7 @@ pub fn withdraw(pair: Pair) -> Withdrawn? {
   claim after rebuild(_) returned _ { roots_of(pair) called }
   claim never uses Nodes except [
     Nodes.has_match,
-    Nodes.remove_match,
+    remove_matches,
     chains.is_link,
     remains_without,
     rebuild,
@@ -48,70 +45,83 @@ pub fn withdraw(pair: Pair) -> Withdrawn? {
 
   atomic Nodes {
     if not Nodes.has_match(pair.lower, pair.higher) { return none }
-    Nodes.remove_match(pair.lower, pair.higher)
+    remove_matches([pair])
     if not chains.is_link(pair) { return :still_together }
-    rebuild(remains_without(pair))
+    rebuild(remains_without([pair]))
     roots = roots_of(pair)
     if roots.first == roots.second { :still_together } else { :split }
   }
 }
 
-// Withdraws a match and prohibits its pair. If other matches would keep the two together, they
+// Withdraws some matches and prohibits their pairs. If other matches would keep a pair together, it
 // can't be prohibited. That's found out first, so that it then changes nothing.
-pub fn reject(pair: Pair) -> Rejection {
-  claim before Nodes.has_match(lower, higher) { lower == pair.lower and higher == pair.higher }
-  claim (result is :not_a_match) == (Nodes.has_match returned false)
-  claim before chains.is_link(asked) { asked == pair and Nodes.has_match returned true }
-  claim before remains_without(withdrawn) { withdrawn == pair and chains.is_link returned true }
-  claim before routes.connect(matches, asked, members) {
-    asked == pair
+pub fn reject(pairs: [Pair]) -> Rejection {
+  claim before first_unmatched(asked) { asked == pairs }
+  claim before has_link(asked) { asked == pairs and first_unmatched returned none }
+  claim before remains_without(withdrawn) { withdrawn == pairs and has_link returned true }
+  claim before routes.first_connected(matches, asked, members) {
+    asked == pairs
       and last remains_without returned remains
       and matches == remains.matches
       and members == remains.members
   }
 
-  claim (result is :has_other_route)
-    == (chains.is_link returned false or routes.connect returned true)
-  claim (result is :rejected) == (routes.connect returned false)
+  claim match result {
+    :not_a_match(at) => last first_unmatched returned some(found) and found == at
+    :has_other_route(at) => (has_link returned false and at == 0 and pairs.size > 0)
+      or (last routes.first_connected returned some(found) and found == at)
+    :rejected => pairs.is_empty() or routes.first_connected returned none
+  }
 
   // It changes nothing until it knows that it will succeed, and then runs each stage once, in turn.
-  claim before Nodes.remove_match(lower, higher) {
-    lower == pair.lower and higher == pair.higher and routes.connect returned false
-  }
-
+  claim before remove_matches(removed) { removed == pairs and routes.first_connected returned none }
   claim before rebuild(remains) {
-    last remains_without returned remains and Nodes.remove_match returned _
+    last remains_without returned remains and remove_matches returned _
   }
 
-  claim before forest.prohibit(roots, prohibited) {
-    prohibited == pair
-      and rebuild returned _
-      and (after rebuild(_) returned _ { roots_of(pair) called })
-      and last roots_of(pair) returned roots
-  }
-
-  claim rebuild.calls.size == if result is :rejected { 1 } else { 0 }
-  claim forest.prohibit.calls.size == rebuild.calls.size
+  claim before prohibit_all(prohibited) { prohibited == pairs and rebuild returned _ }
+  claim rebuild.calls.size == if result is :rejected and pairs.size > 0 { 1 } else { 0 }
+  claim remove_matches.calls.size == rebuild.calls.size
+  claim prohibit_all.calls.size == rebuild.calls.size
   claim never uses Nodes except [
-    Nodes.has_match,
-    Nodes.remove_match,
-    chains.is_link,
+    first_unmatched,
+    has_link,
     remains_without,
+    remove_matches,
     rebuild,
-    roots_of,
-    forest.prohibit,
+    prohibit_all,
   ]
 
+  if pairs.is_empty() { return :rejected }
   atomic Nodes {
-    if not Nodes.has_match(pair.lower, pair.higher) { return :not_a_match }
-    if not chains.is_link(pair) { return :has_other_route }
-    remains = remains_without(pair)
-    if routes.connect(remains.matches, pair, remains.members) { return :has_other_route }
-    Nodes.remove_match(pair.lower, pair.higher)
+    if first_unmatched(pairs) is some(at) { return :not_a_match(at) }
+
+    // If every link stays, so does every group, and there's no need to read one.
+    if not has_link(pairs) { return :has_other_route(0) }
+    remains = remains_without(pairs)
+    if routes.first_connected(remains.matches, pairs, remains.members) is some(at) {
+      return :has_other_route(at)
+    }
+
+    remove_matches(pairs)
     rebuild(remains)
-    forest.prohibit(roots_of(pair), pair)
+    prohibit_all(pairs)
     :rejected
   }
+}
+
+internal fn first_unmatched(pairs: [Pair]) -> Size? {
+  pairs.find_where(pair => not Nodes.has_match(pair.lower, pair.higher))
+}
+
+fn has_link(matches: [Pair]) -> Bool { matches.any(chains.is_link) }
+
+internal fn remove_matches(pairs: [Pair]) {
+  for pair in pairs { Nodes.remove_match(pair.lower, pair.higher) }
+}
+
+fn prohibit_all(pairs: [Pair]) {
+  for pair in pairs { forest.prohibit(roots_of(pair), pair) }
 }
 
 // Returns false, and changes nothing, if the pair isn't a standing prohibition.

@@ -3,7 +3,7 @@
 
 part of corrections
 
-// What a group is rebuilt from, once one of its links has been withdrawn.
+// What some groups are rebuilt from, once matches have been withdrawn from them.
 internal data Remains {
   members: List<Int>,
   links: List<Pair>,
@@ -13,8 +13,8 @@ internal data Remains {
   prohibitions: List<(Id, Pair)>,
 }
 
-// The group's other links go first, so that they all stay links. The first match that bridges the
-// gap then closes it.
+// The other links go first, so that they all stay links. The first match that bridges each gap then
+// closes it.
 fn rebuild(remains: Remains) {
   spec pairs = remains.links + remains.matches
 
@@ -54,13 +54,11 @@ fn rejoin(pair: Pair) {
   if roots.first != roots.second { forest.join(roots, pair.lower, pair.higher) }
 }
 
-fn remains_without(withdrawn: Pair) -> Remains {
+fn remains_without(withdrawn: [Pair]) -> Remains {
   claim every joins: List<Join> {
     every declared: List<Pair> {
       every matches: List<Pair> {
-        if reads_fit(joins, declared)
-            and partners_fit(matches)
-            and withdrawn.lower <= withdrawn.higher {
+        if reads_fit(joins, declared) and partners_fit(matches) {
           result.fit(withdrawn, joins, declared, matches)
         }
       }
@@ -69,39 +67,30 @@ fn remains_without(withdrawn: Pair) -> Remains {
 
   claim is_in_order(result.matches)
 
-  members = listing.group_of(Stamp(withdrawn.lower))
-  links = links_among(members).filter(link => link != withdrawn)
-  others = in_order(matches_among(members).filter(pair => pair != withdrawn))
-  prohibitions = prohibitions_by_member(find_root(withdrawn.lower))
-
-  // Without these steps, the proof takes over a minute.
-  prove every joins: List<Join> {
-    every declared: List<Pair> {
-      if reads_fit(joins, declared) {
-        (every document: Int {
-          members.has(document) == are_joined(joins, document, withdrawn.lower)
-        }) and are_links_among(links, members, joins)
-      }
-    }
-  }
-
-  prove every joins: List<Join> {
-    every declared: List<Pair> {
-      if reads_fit(joins, declared) {
-        every link in links { members.has(link.lower) }
-      }
-    }
-  }
-
-  prove every matches: List<Pair> {
-    if partners_fit(matches) {
-      every pair: Pair {
-        others.has(pair) == (matches.has(pair) and pair != withdrawn and members.has(pair.lower))
-      }
-    }
-  }
+  roots = distinct_roots(withdrawn)
+  members = members_under(roots)
+  gone = Set.of(withdrawn)
+  links = links_among(members).filter(link => not gone.has(link))
+  others = in_order(matches_among(members).filter(pair => not gone.has(pair)))
+  prohibitions = prohibitions_under(roots)
 
   Remains { members, links, matches: others, prohibitions }
+}
+
+fn distinct_roots(matches: [Pair]) -> List<Id> {
+  Set.of(matches.map(pair => find_root(pair.lower))).keys()
+}
+
+fn members_under(roots: [Id]) -> List<Int> {
+  var members = List<Int>()
+  for root in roots { members.append(listing.group_of(Stamp(root))) }
+  members
+}
+
+fn prohibitions_under(roots: [Id]) -> List<(Id, Pair)> {
+  var filed = List<(Id, Pair)>()
+  for root in roots { filed.append(prohibitions_by_member(root)) }
+  filed
 }
 
 fn links_among(members: [Int]) -> List<Pair> {
@@ -166,25 +155,38 @@ fn prohibitions_by_member(root: Id) -> List<(Id, Pair)> {
   filed
 }
 
-// Whether these are the remains of a withdrawn link's group. `matches` may still have that link.
+// Whether these are the remains of some withdrawn matches' groups. `matches` may still have those.
 internal spec fn Remains.fit(
   self,
-  withdrawn: Pair,
+  withdrawn: [Pair],
   joins: [Join],
   declared: [Pair],
   matches: [Pair],
 ) -> Bool {
   (every document: Int {
-    @members.has(document) == are_joined(joins, document, withdrawn.lower)
+    @members.has(document) == any pair in withdrawn { are_joined(joins, document, pair.lower) }
   })
     and @members.all_distinct(member => member)
     and (every link in @links {
-      link != withdrawn and @members.has(link.lower) and link.is_link(joins)
+      not withdrawn.has(link) and @members.has(link.lower) and link.is_link(joins)
     })
     and (every pair: Pair {
-      @matches.has(pair) == (matches.has(pair) and pair != withdrawn and @members.has(pair.lower))
+      @matches.has(pair)
+        == (matches.has(pair) and not withdrawn.has(pair) and @members.has(pair.lower))
     })
-    and are_filed(@prohibitions, withdrawn.lower, joins, declared)
+    and are_filed_with(@prohibitions, @members, declared)
+}
+
+// Whether each prohibition is listed with each of these members that it names, and no other is.
+internal spec fn are_filed_with(filed: [(Id, Pair)], members: [Int], declared: [Pair]) -> Bool {
+  every member: Id {
+    every pair: Pair {
+      filed.has((member, pair))
+        == (members.has(member)
+          and declared.has(pair)
+          and (member == pair.lower or member == pair.higher))
+    }
+  }
 }
 
 // Whether each prohibition that touches a group is listed, with the member that it names.

@@ -2,32 +2,32 @@
 
 part of plain
 
-pub fn Plain.remove_match_of(
+pub fn Plain.remove_matches(
   edit self,
-  pair: Pair,
+  pairs: [Pair],
   joins: ProofOnly<List<Join>>,
   declared: ProofOnly<List<Pair>>,
 ) {
   spec was = old @nodes
 
-  proved require have_match(was, pair) and @is_sound(joins, declared)
+  proved require @is_sound(joins, declared) and every pair in pairs { have_match(was, pair) }
   claim never panics
   claim @is_sound(joins, declared) and have_same_versions(was, @nodes)
   claim every other: Pair {
-    have_match(@nodes, other) == (have_match(was, other) and other != pair)
+    have_match(@nodes, other) == (have_match(was, other) and not pairs.has(other))
   }
 
-  with Nodes = edit self { Nodes.remove_match(pair.lower, pair.higher) }
+  with Nodes = edit self { corrections.remove_matches(pairs) }
 }
 
 pub spec fn Plain.is_sound(self, joins: [Join], declared: [Pair]) -> Bool {
   @fits(joins, declared) and node.are_shallow(@nodes, joins)
 }
 
-// Takes a group apart, and returns the merges that are left.
+// Takes some groups apart, and returns the merges that are left.
 pub fn Plain.dissolve(
   edit self,
-  withdrawn: Pair,
+  withdrawn: [Pair],
   remains: Remains,
   joins: ProofOnly<List<Join>>,
   declared: ProofOnly<List<Pair>>,
@@ -98,7 +98,7 @@ pub fn Plain.rejoin_all(
 
   var joins = left
   for done, pair in pairs {
-    // The nodes fit after each link, and only this group's merges have changed.
+    // The nodes fit after each link, and only these groups' merges have changed.
     invariant @is_sound(joins, declared) and is_rebuild(was, joins, members)
     invariant every earlier in pairs[..done] { are_joined(joins, earlier.lower, earlier.higher) }
 

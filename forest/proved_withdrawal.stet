@@ -21,19 +21,20 @@ pub fn State.withdraw_spare(edit self, pair: Pair) {
   claim @joins == old @joins and @declared == old @declared
   claim have_same_versions(old @plain.nodes, @plain.nodes)
 
-  @plain.remove_match_of(pair, @joins, @declared)
+  @plain.remove_matches([pair], @joins, @declared)
   @matches = proof_only(@matches.filter(other => other != pair))
 }
 
-// Withdraws a link, by the stages of `corrections.rebuild`.
-pub fn State.withdraw_link(edit self, pair: Pair, remains: Remains) {
+// Withdraws matches that may be links, by the stages of `corrections.rebuild`.
+pub fn State.withdraw_all(edit self, withdrawn: [Pair], remains: Remains) {
   spec was = old @joins
-  spec standing = (old @matches).filter(other => other != pair)
+  spec standing = (old @matches).filter(other => not withdrawn.has(other))
 
-  proved require @matches.has(pair) and remains.fit(pair, @joins, @declared, standing)
+  proved require every pair in withdrawn { @matches.has(pair) }
+  proved require remains.fit(withdrawn, @joins, @declared, standing)
   claim never panics
   claim every other: Pair {
-    @matches.has(other) == ((old @matches).has(other) and other != pair)
+    @matches.has(other) == ((old @matches).has(other) and not withdrawn.has(other))
   }
 
   claim @declared == old @declared
@@ -45,10 +46,10 @@ pub fn State.withdraw_link(edit self, pair: Pair, remains: Remains) {
       == (old @plain.nodes)[at].version(at) +% if remains.members.has(at) { 1 } else { 0 }
   }
 
-  @plain.remove_match_of(pair, @joins, @declared)
+  @plain.remove_matches(withdrawn, @joins, @declared)
   prove every member in remains.members { @has(member) }
 
-  left = @plain.dissolve(pair, remains, @joins, @declared, proof_only(standing))
+  left = @plain.dissolve(withdrawn, remains, @joins, @declared, proof_only(standing))
   pairs = remains.links + remains.matches
   prove every each in pairs {
     standing.has(each) and remains.members.has(each.lower) and remains.members.has(each.higher)
@@ -57,7 +58,7 @@ pub fn State.withdraw_link(edit self, pair: Pair, remains: Remains) {
   now = @plain.rejoin_all(pairs, remains.members, @joins, left, @declared)
   prove every join in left { is_among(join, standing) }
 
-  // The withdrawn link no longer holds anything together.
+  // The withdrawn matches no longer hold anything together.
   prove every join in now { is_among(join, standing) }
   prove every other in @declared { not are_joined(now, other.lower, other.higher) } by {
     if not remains.members.has(other.higher) {

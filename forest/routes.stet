@@ -6,9 +6,11 @@ import ./history { Join, are_joined, earlier, root_of }
 import ./node { Id }
 import ./prohibitions { Pair, is_among }
 
-// Whether the matches lead from one of a pair to the other. `members` has all of their documents.
-pub fn connect(matches: [Pair], pair: Pair, members: [Int]) -> Bool {
-  claim result == has_route(matches, pair)
+// Returns the position of the first pair that the matches connect. `members` has every document
+// that either list names.
+pub fn first_connected(matches: [Pair], pairs: [Pair], members: [Int]) -> Size? {
+  claim every pair in pairs[..result else pairs.size] { not has_route(matches, pair) }
+  claim if result is some(at) { at < pairs.size and has_route(matches, pairs[at]) }
 
   places = places_of(members)
   var sets = UnionFind()
@@ -26,7 +28,11 @@ pub fn connect(matches: [Pair], pair: Pair, members: [Int]) -> Bool {
     _ = sets.union(places[each.lower], places[each.higher])
   }
 
-  sets.find(places[pair.lower]) == sets.find(places[pair.higher])
+  for at, pair in pairs {
+    if sets.find(places[pair.lower]) == sets.find(places[pair.higher]) { return at }
+  }
+
+  none
 }
 
 // A UnionFind has an entry for every number up to its highest. So it's given places among the

@@ -7,19 +7,18 @@ type Place = Int where 0 <= it < members.size
 
 fn pair_at(places: (Int, Int)) -> Pair { Pair(Id(members[places.0]), Id(members[places.1])) }
 
-test "matches connect a pair just when the model puts it in one group" (
+test "the first pair that matches connect is the first that the model puts in one group" (
   matches: List<(Place, Place)>,
-  first: Place,
-  second: Place,
+  pairs: List<(Place, Place)>,
 ) {
   model = Model { matches: matches.map(((one, other)) => (one, other)) }
-  expect connect(model.matches.map(pair_at), pair_at((first, second)), members)
-    == model.are_together(first, second)
+  expect first_connected(model.matches.map(pair_at), pairs.map(pair => pair_at(pair)), members)
+    == pairs.find_where(((first, second)) => model.are_together(first, second))
 }
 
 test "a route can pass through higher and lower documents, and needs every one of its matches" {
   route = [(2, 7), (7, 0), (0, 5), (5, 3)].map(pair_at)
-  expect connect(route, pair_at((2, 3)), members)
+  expect first_connected(route, [pair_at((2, 3))], members) == 0
   missing = each(route)
-  expect not connect(route.filter(pair => pair != missing), pair_at((2, 3)), members)
+  expect first_connected(route.filter(pair => pair != missing), [pair_at((2, 3))], members) is none
 }

@@ -90,6 +90,19 @@ fn check_rejections() {
   check(Clock.monotonic() - start < 1s, "a rejection's time doesn't go with the collection")
 }
 
+// The list's two groups are at opposite ends of the collection.
+fn check_lists() {
+  pairs: List<(Int, Int)> = [(0, 1), (2_999_999, 2_999_998)]
+  start = Clock.monotonic()
+  for _ in 0..10_000 {
+    for (first, second) in pairs { join(first, second) }
+    families.reject_all(pairs)
+    for (first, second) in pairs { families.lift(first, second) }
+  }
+
+  check(Clock.monotonic() - start < 1s, "a list's time doesn't go with the collection")
+}
+
 // The listings come after the first two checks, since with too few nodes they might never end.
 fn main() {
   with Families = families.new(3_000_000) { check_prohibition_past_a_million() }
@@ -97,6 +110,7 @@ fn main() {
   with Families = families.new(3_000_000) { check_end_of_collection() }
   with Families = families.new(3_000_000) { check_withdrawals() }
   with Families = families.new(3_000_000) { check_rejections() }
+  with Families = families.new(3_000_000) { check_lists() }
   with Families = families.new(20_000_000) { check_merge_leaves_others_alone() }
   with Families = families.new(20_000_000) { check_group_that_spans_the_collection() }
 }

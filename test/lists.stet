@@ -2,7 +2,7 @@
 // can't stop that.
 
 import cores
-import families { AlreadyTogether, Families, Link, Prohibition }
+import families { Families, Link, Prohibition }
 import ./rules { check }
 
 const time_limit = 5s
@@ -15,15 +15,10 @@ fn Review.is_finished(self) -> Bool { @is_over }
 
 locked port Progress = Review { finish, is_finished }
 
-// This is what README.md advises.
 fn reject_in_time(pairs: [(Int, Int)]) {
   start = Clock.monotonic()
-  for (first, second) in pairs {
-    families.reject(first, second) catch AlreadyTogether(_) { _ = families.withdraw(first, second) }
-    check(Clock.monotonic() - start < time_limit, "a list is rejected in seconds at most")
-  }
-
-  for (first, second) in pairs { families.keep_apart(first, second) }
+  families.reject_all(pairs)
+  check(Clock.monotonic() - start < time_limit, "a list is rejected in seconds at most")
 }
 
 fn range(from: Int, to: Int) -> List<Int> { List.filled_by(to - from, at => from + at) }

@@ -135,14 +135,7 @@ fn perform_or_fail(request: Request) -> Answer uses families.Families, families.
       :rejected
     }
     :reject_all(pairs) => {
-      // This is what README.md advises.
-      for (first, second) in pairs {
-        families.reject(first, second) catch families.AlreadyTogether(_) {
-          _ = families.withdraw(first, second)
-        }
-      }
-
-      for (first, second) in pairs { families.keep_apart(first, second) }
+      families.reject_all(pairs.map(((first, second)) => (Int(first), Int(second))))
       :rejected
     }
     :lift(first, second) => {
