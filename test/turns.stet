@@ -1,4 +1,7 @@
-// Checks, on real threads, that a reader gets its turn while corrections go on.
+// Checks, on real threads, that a call gets its turn while others hold every lock nonstop.
+//
+// The collection has two long paths. Busy threads repeat one kind of call on the first, and
+// meanwhile another thread makes each kind of call on both.
 
 import cores
 import families { Families }
@@ -6,6 +9,9 @@ import ./rules { check }
 
 const path_length = 100_000
 const time_limit = 5s
+
+// What the busy threads repeat. Between them, these make every call that holds every lock.
+type Load = reject | reject_all | withdraw | lift | groups | matches_of | prohibitions_of
 
 type Race { rounds: Int = 0, is_over: Bool = false }
 
@@ -19,6 +25,44 @@ fn Race.is_finished(self) -> Bool { @is_over }
 
 locked port Progress = Race { count_round, is_under_way, finish, is_finished }
 
+// Documents from here on are in neither path. Each busy thread but the first has one of them.
+const first_spare = 2 * path_length
+
+fn repeat(load: Load, thread: Int) {
+  (leaf, member) = (if thread == 0 { 0 } else { first_spare + thread }, 1)
+  _ = families.merge(leaf, member)
+
+  // It gives up in the end, so that a call that never gets a turn fails and doesn't hang.
+  deadline = Clock.monotonic() + 4 * time_limit
+  while not Progress.is_finished() and Clock.monotonic() < deadline {
+    match load {
+      :reject | :reject_all => {
+        if load is :reject {
+          families.reject(leaf, member)
+        } else {
+          families.reject_all([(leaf, member)])
+        }
+
+        families.lift(leaf, member)
+        _ = families.merge(leaf, member)
+      }
+      :withdraw => {
+        _ = families.withdraw(leaf, member)
+        _ = families.merge(leaf, member)
+      }
+      :lift => {
+        families.keep_apart(leaf, first_spare)
+        families.lift(leaf, first_spare)
+      }
+      :groups => _ = families.groups()
+      :matches_of => _ = families.matches_of(member)
+      :prohibitions_of => _ = families.prohibitions_of(member)
+    }
+
+    Progress.count_round()
+  }
+}
+
 fn in_time<T, E>(call: fn() -> T fails E) -> T fails E {
   start = Clock.monotonic()
   answer = call()
@@ -26,22 +70,19 @@ fn in_time<T, E>(call: fn() -> T fails E) -> T fails E {
   answer
 }
 
-// It gives up in the end, so that a reader that never gets a turn fails and doesn't hang.
-fn correct() {
-  deadline = Clock.monotonic() + 4 * time_limit
-  while not Progress.is_finished() and Clock.monotonic() < deadline {
-    families.reject(0, 1)
-    families.lift(0, 1)
-    _ = families.merge(0, 1)
-    Progress.count_round()
-  }
-}
-
-fn read() {
+fn make_each_call() {
   while not Progress.is_under_way() {}
   check(in_time(() => families.chain(100_000, 199_999))?.size == 99_999, "a chain is whole")
   check(in_time(() => families.chain(1, 99_999))?.size == 99_998, "a chain is whole")
   check(in_time(() => families.group_of(100_000)).size == 100_000, "a group is whole")
+  check(in_time(() => families.group_of(1)).size >= 99_999, "a group is whole")
+  check(in_time(() => families.are_together(1, 99_999)), "a path stays together")
+  check(in_time(() => families.groups()).any(group => group[0] == 100_000), "a group is listed")
+  check(in_time(() => families.matches_of(100_000)).size == 99_999, "matches are listed")
+  check(in_time(() => families.prohibitions_of(100_000)).size >= 1, "prohibitions are listed")
+  in_time(() => families.reject(100_000, 100_001))
+  in_time(() => families.lift(100_000, 100_001))
+  check(in_time(() => families.withdraw(199_998, 199_999)) == :split, "a path splits")
   Progress.finish()
 }
 
@@ -51,9 +92,22 @@ fn make_two_paths() {
   }
 }
 
-fn main() {
-  with Families = families.new(2 * path_length), Progress = Race {} {
+fn race(load: Load, busy_threads: Int) {
+  Log.line("{load.name}, on {busy_threads.with_noun("thread", "threads")}")
+  with Families = families.new(first_spare + busy_threads), Progress = Race {} {
     make_two_paths()
-    cores.each(2, thread => if thread == 0 { correct() } else { read() })
+
+    // A long list of prohibitions holds the locks for long, too.
+    prohibitions = if load is :prohibitions_of { path_length } else { 1 }
+    for at in 0..prohibitions { families.keep_apart(1 + at / 2, path_length + at) }
+    cores.each(busy_threads + 1, thread => {
+      if thread < busy_threads { repeat(load, thread) } else { make_each_call() }
+    })
+  }
+}
+
+fn main() {
+  for load in Load.all {
+    for busy_threads in [1, 3] { race(load, busy_threads) }
   }
 }
