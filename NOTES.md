@@ -19,6 +19,7 @@ None.
 13. Once a match has been rejected, every merge of its two documents is refused until that prohibition is lifted.
 14. A rejection that fails changes nothing, not even a chain.
 15. A list is rejected whole or not at all, and no other call sees part of it.
+16. A reader may wait for corrections or listings, but gets its turn while they go on. So does another reviewer's correction.
 
 ## Other rules
 - Every accepted merge of two different documents is a match, even if they were already together. It counts once, in either order, and stands until it's withdrawn or rejected.

@@ -9,6 +9,7 @@ import ./forest/listing
 import ./forest/node { Id, Node }
 import ./forest/prohibitions { Pair }
 import ./forest/stamps { read_whole }
+import ./forest/turns { Lines, Ticket }
 
 pub const max_documents = 0xffff_ffff
 
@@ -20,6 +21,12 @@ pub port Families {
   // What numbers are checked against. `internal` doesn't stop an importer from answering an
   // operation, but it can't name or make an Extent. So only a Collection can provide this port.
   internal extent() pure -> Extent
+
+  // The lines in which calls take turns (forest/turns.stet).
+  internal join_line(line: Int) -> Ticket
+  internal leave_line(line: Int, ticket: Ticket)
+  internal is_first_in_line(line: Int, ticket: Ticket) -> Bool
+  internal add_work(work: Size) -> Bool
 }
 
 // How many documents the nodes were made for.
@@ -35,9 +42,18 @@ pub type Collection { document_count: u32 }
 pub Collection is Families {
   // `start_collection` in forest/proved.stet proves that this makes a node for each document.
   with Nodes = node.singletons(@document_count)
+  with Lines = turns.empty_lines()
 
   fn document_count(self) -> Size { @document_count }
   fn extent(self) -> Extent { Extent { count: @document_count } }
+  fn join_line(self, line: Int) -> Ticket uses turns.Lines { Lines.join(line) }
+  fn leave_line(self, line: Int, ticket: Ticket) uses turns.Lines { Lines.leave(line, ticket) }
+
+  fn is_first_in_line(self, line: Int, ticket: Ticket) -> Bool uses turns.Lines {
+    Lines.is_first(line, ticket)
+  }
+
+  fn add_work(self, work: Size) -> Bool uses turns.Lines { Lines.add_work(0, work) }
 }
 
 pub type Link = chains.Link

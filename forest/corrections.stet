@@ -14,6 +14,7 @@ import ./prohibitions { Pair }
 import ./routes
 import ./search { Roots, find_root, pointers_are_current }
 import ./stamps { Stamp }
+import ./turns { with_every_lock }
 
 pub type Withdrawn = split | still_together
 
@@ -35,6 +36,7 @@ pub fn withdraw(pair: Pair) -> Withdrawn? {
     == (rebuild called and last roots_of(pair) returned roots and roots.first != roots.second)
   claim after rebuild(_) returned _ { roots_of(pair) called }
   claim never uses Nodes except [
+    Nodes.version,
     Nodes.has_match,
     remove_matches,
     chains.is_link,
@@ -43,14 +45,16 @@ pub fn withdraw(pair: Pair) -> Withdrawn? {
     roots_of,
   ]
 
-  atomic Nodes {
+  with_every_lock((edit work) => {
     if not Nodes.has_match(pair.lower, pair.higher) { return none }
     remove_matches([pair])
     if not chains.is_link(pair) { return :still_together }
-    rebuild(remains_without([pair]))
+    remains = remains_without([pair])
+    work += remains.size()
+    rebuild(remains)
     roots = roots_of(pair)
     if roots.first == roots.second { :still_together } else { :split }
-  }
+  })
 }
 
 // Withdraws some matches and prohibits their pairs. If other matches would keep a pair together, it
@@ -84,6 +88,7 @@ pub fn reject(pairs: [Pair]) -> Rejection {
   claim remove_matches.calls.size == rebuild.calls.size
   claim prohibit_all.calls.size == rebuild.calls.size
   claim never uses Nodes except [
+    Nodes.version,
     first_unmatched,
     has_link,
     remains_without,
@@ -93,12 +98,14 @@ pub fn reject(pairs: [Pair]) -> Rejection {
   ]
 
   if pairs.is_empty() { return :rejected }
-  atomic Nodes {
+  with_every_lock((edit work) => {
+    work += pairs.size
     if first_unmatched(pairs) is some(at) { return :not_a_match(at) }
 
     // If every link stays, so does every group, and there's no need to read one.
     if not has_link(pairs) { return :has_other_route(0) }
     remains = remains_without(pairs)
+    work += remains.size()
     if routes.first_connected(remains.matches, pairs, remains.members) is some(at) {
       return :has_other_route(at)
     }
@@ -107,7 +114,7 @@ pub fn reject(pairs: [Pair]) -> Rejection {
     rebuild(remains)
     prohibit_all(pairs)
     :rejected
-  }
+  })
 }
 
 internal fn first_unmatched(pairs: [Pair]) -> Size? {
@@ -133,9 +140,9 @@ pub fn lift(pair: Pair) -> Bool {
   }
 
   claim lift_from.calls.size == 1 and lift_from returned result
-  claim never uses Nodes except [find_root, lift_from]
+  claim never uses Nodes except [Nodes.version, find_root, lift_from]
 
-  atomic Nodes { lift_from(roots_of(pair), pair) }
+  with_every_lock((edit _) => lift_from(roots_of(pair), pair))
 }
 
 internal fn lift_from(roots: Roots, pair: Pair) -> Bool {
@@ -167,7 +174,7 @@ pub fn matches_of(document: Id) -> List<Pair> {
 
   claim never uses Nodes except [Nodes.version, listing.group_of, Nodes.partners]
 
-  in_order(atomic Nodes { matches_among(listing.group_of(Stamp(document))) })
+  in_order(listed_with_every_lock(() => matches_among(listing.group_of(Stamp(document)))))
 }
 
 fn matches_among(members: [Int]) -> List<Pair> {
@@ -205,9 +212,17 @@ pub fn prohibitions_of(document: Id) -> List<Pair> {
       if pointers_are_current(joins) { root == root_of(joins, document) }
     }
 
-  claim never uses Nodes except [find_root, Nodes.prohibitions]
+  claim never uses Nodes except [Nodes.version, find_root, Nodes.prohibitions]
 
-  in_order(atomic Nodes { Nodes.prohibitions(find_root(document)) })
+  in_order(listed_with_every_lock(() => Nodes.prohibitions(find_root(document))))
+}
+
+fn listed_with_every_lock(list: fn() -> List<Pair>) -> List<Pair> {
+  with_every_lock((edit work) => {
+    pairs = list()
+    work += pairs.size
+    pairs
+  })
 }
 
 fn in_order(take pairs: List<Pair>) -> List<Pair> {

@@ -13,6 +13,10 @@ internal data Remains {
   prohibitions: List<(Id, Pair)>,
 }
 
+fn Remains.size(self) -> Size {
+  @members.size + @links.size + @matches.size + @prohibitions.size
+}
+
 // The other links go first, so that they all stay links. The first match that bridges each gap then
 // closes it.
 fn rebuild(remains: Remains) {

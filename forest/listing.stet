@@ -5,6 +5,7 @@ import ./history { Join, are_joined, group_size, is_history, root_of }
 import ./node { Id }
 import ./rings
 import ./stamps { Stamp }
+import ./turns { with_every_lock }
 
 // Returns the members of a document's group, in ascending order, holding one lock at a time.
 //
@@ -71,13 +72,16 @@ pub fn groups(document_count: Size) -> List<List<Int>> {
     if point_toward_roots(pointers, joins) { lists_by_group(result, joins) }
   }
 
-  claim never uses Nodes except [Nodes.toward_root]
+  claim never uses Nodes except [Nodes.toward_root, Nodes.version]
 
-  group_by_root(copy_pointers(document_count))
+  group_by_root(with_every_lock((edit work) => {
+    work += document_count
+    copy_pointers(document_count)
+  }))
 }
 
 internal fn copy_pointers(document_count: Size) -> List<Id> {
-  atomic Nodes { List.filled_by(document_count, at => Nodes.toward_root(at)) }
+  List.filled_by(document_count, at => Nodes.toward_root(at))
 }
 
 // Each document points at a member of its group, and only a root points at itself.

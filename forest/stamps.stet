@@ -6,6 +6,7 @@
 
 import ../families { Nodes }
 import ./node { Id, Version }
+import ./turns { Turn }
 
 // A document, and the version that it had before its group was read.
 pub data Stamp { document: Id, version: Version }
@@ -36,6 +37,7 @@ pub fn are_current(first: Stamp, second: Stamp) -> Bool {
 // Runs `read` on two documents' groups, and runs it again if either was rebuilt meanwhile. The
 // second try holds every lock, or a run of withdrawals could keep a long read from ever finishing.
 pub fn read_whole<T: Owned>(first: Id, second: Id, read: fn(Stamp, Stamp) -> T) -> T {
+  _turn = Turn(first)
   (one, other) = (Stamp(first), Stamp(second))
   answer = read(one, other)
   if are_current(one, other) { return answer }

@@ -5,6 +5,7 @@
 
 import cores
 import families { Families }
+import tasks
 import ./rules { check }
 
 const path_length = 100_000
@@ -106,8 +107,58 @@ fn race(load: Load, busy_threads: Int) {
   }
 }
 
+// If each of these corrections waited for the reader, they would take minutes.
+fn correct_beside_reader() {
+  make_two_paths()
+  cores.each(2, thread => {
+    if thread == 0 {
+      while not Progress.is_finished() { _ = families.chain(0, 99_999) }
+      return
+    }
+
+    in_time(() => {
+      for _ in 0..20_000 {
+        _ = families.merge(first_spare, first_spare + 1)
+        families.reject(first_spare, first_spare + 1)
+        families.lift(first_spare, first_spare + 1)
+      }
+    })
+
+    Progress.finish()
+  })
+}
+
+fn read_until_stopped(round: Int) {
+  tasks.isolated(limits: tasks.Limits { cpu: :total(50ms) }, () => {
+    loop {
+      if round % 2 == 0 { _ = families.chain(round, 99_999) } else { _ = families.matches_of(0) }
+    }
+  }) catch tasks.StopReport(_) {}
+}
+
+// The tasks share one thread, so a correction can run between a reader's stop and its cleanup.
+fn correct_beside_stopped_readers() {
+  make_two_paths()
+  tasks.each_index(4, task => {
+    for round in 0..10 {
+      if task % 2 == 0 {
+        read_until_stopped(round)
+      } else {
+        member = path_length + task
+        in_time(() => families.reject(member, member + 1))
+        families.lift(member, member + 1)
+        _ = families.merge(member, member + 1)
+        if tasks.sleep(1ms) is not :woke { return }
+      }
+    }
+  })
+}
+
 fn main() {
   for load in Load.all {
     for busy_threads in [1, 3] { race(load, busy_threads) }
   }
+
+  with Families = families.new(first_spare + 2), Progress = Race {} { correct_beside_reader() }
+  with Families = families.new(first_spare) { correct_beside_stopped_readers() }
 }

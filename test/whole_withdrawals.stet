@@ -12,7 +12,7 @@ const middle = document_count / 2
 const reader_count = 3
 const min_withdrawals = 2000
 
-// Locks aren't taken in turn, so each read waits out dozens of withdrawals.
+// Each read may wait out dozens of withdrawals this small.
 const reads_per_thread = 100
 
 type Readers { finished: Int = 0 }
