@@ -70,6 +70,9 @@ pub fn reject(pairs: [Pair]) -> Rejection {
       and members == remains.members
   }
 
+  claim (result is :not_a_match(_)) == (first_unmatched returned some(_))
+  claim (result is :has_other_route(_))
+    == (has_link returned false or routes.first_connected returned some(_))
   claim match result {
     :not_a_match(at) => last first_unmatched returned some(found) and found == at
     :has_other_route(at) => (has_link returned false and at == 0 and pairs.size > 0)
@@ -121,13 +124,26 @@ internal fn first_unmatched(pairs: [Pair]) -> Size? {
   pairs.find_where(pair => not Nodes.has_match(pair.lower, pair.higher))
 }
 
-fn has_link(matches: [Pair]) -> Bool { matches.any(chains.is_link) }
+fn has_link(matches: [Pair]) -> Bool {
+  claim result == (chains.is_link returned true)
+  claim result or every pair in matches { chains.is_link(pair) returned false }
+  claim never uses Nodes except [chains.is_link]
+
+  matches.any(chains.is_link)
+}
 
 internal fn remove_matches(pairs: [Pair]) {
   for pair in pairs { Nodes.remove_match(pair.lower, pair.higher) }
 }
 
 fn prohibit_all(pairs: [Pair]) {
+  claim before forest.prohibit(roots, pair) {
+    pairs.get(forest.prohibit.calls.size) == pair and last roots_of(pair) returned roots
+  }
+
+  claim forest.prohibit.calls.size == pairs.size
+  claim never uses Nodes except [roots_of, forest.prohibit]
+
   for pair in pairs { forest.prohibit(roots_of(pair), pair) }
 }
 

@@ -78,22 +78,119 @@ fn remains_without(withdrawn: [Pair]) -> Remains {
   others = in_order(matches_among(members).filter(pair => not gone.has(pair)))
   prohibitions = prohibitions_under(roots)
 
+  prove every joins: List<Join> {
+    every declared: List<Pair> {
+      if reads_fit(joins, declared) {
+        are_members_under(members, roots, joins) and are_filed(prohibitions, roots, joins, declared)
+      }
+    }
+  }
+
+  prove every joins: List<Join> {
+    every declared: List<Pair> {
+      if reads_fit(joins, declared) { are_filed_with(prohibitions, members, declared) }
+    }
+  }
+
   Remains { members, links, matches: others, prohibitions }
 }
 
 fn distinct_roots(matches: [Pair]) -> List<Id> {
-  Set.of(matches.map(pair => find_root(pair.lower))).keys()
+  claim result.all_distinct(root => root)
+  claim every joins: List<Join> {
+    if pointers_are_current(joins) {
+      are_roots(result, joins) and every document: Int {
+        is_under(document, result, joins)
+          == any pair in matches { are_joined(joins, document, pair.lower) }
+      }
+    }
+  }
+
+  var roots = Set<Id>()
+  for done, pair in matches {
+    invariant every joins: List<Join> {
+      if pointers_are_current(joins) {
+        every root: Id {
+          roots.has(root)
+            == any earlier in matches[..done] { root == root_of(joins, earlier.lower) }
+        }
+      }
+    }
+
+    invariant every joins: List<Join> {
+      if pointers_are_current(joins) {
+        every earlier in matches[..done] {
+          any root in roots { root == root_of(joins, earlier.lower) }
+        }
+      }
+    }
+
+    roots.add(find_root(pair.lower))
+  }
+
+  roots.keys()
+}
+
+spec fn are_roots(roots: [Id], joins: [Join]) -> Bool {
+  every root in roots { root == root_of(joins, root) }
+}
+
+spec fn is_under(document: Int, roots: [Id], joins: [Join]) -> Bool {
+  any root in roots { root == root_of(joins, document) }
 }
 
 fn members_under(roots: [Id]) -> List<Int> {
+  claim every joins: List<Join> {
+    if rings_fit(joins) and are_roots(roots, joins) and roots.all_distinct(root => root) {
+      are_members_under(result, roots, joins)
+    }
+  }
+
   var members = List<Int>()
-  for root in roots { members.append(listing.group_of(Stamp(root))) }
+  for done, root in roots {
+    invariant every joins: List<Join> {
+      if rings_fit(joins) and are_roots(roots, joins) and roots.all_distinct(each => each) {
+        are_members_under(members, roots[..done], joins)
+      }
+    }
+
+    members.append(listing.group_of(Stamp(root)))
+  }
+
   members
 }
 
+spec fn are_members_under(members: [Int], roots: [Id], joins: [Join]) -> Bool {
+  members.all_distinct(member => member)
+    and every document: Int { members.has(document) == is_under(document, roots, joins) }
+}
+
 fn prohibitions_under(roots: [Id]) -> List<(Id, Pair)> {
+  claim every joins: List<Join> {
+    every declared: List<Pair> {
+      if pointers_are_current(joins)
+          and prohibitions_fit(joins, declared)
+          and are_roots(roots, joins) {
+        are_filed(result, roots, joins, declared)
+      }
+    }
+  }
+
   var filed = List<(Id, Pair)>()
-  for root in roots { filed.append(prohibitions_by_member(root)) }
+  for done, root in roots {
+    invariant every joins: List<Join> {
+      every declared: List<Pair> {
+        if pointers_are_current(joins)
+            and prohibitions_fit(joins, declared)
+            and are_roots(roots, joins) {
+          are_filed(filed, roots[..done], joins, declared)
+        }
+      }
+    }
+
+    filed.append(prohibitions_by_member(root))
+  }
+
   filed
 }
 
@@ -136,7 +233,7 @@ fn prohibitions_by_member(root: Id) -> List<(Id, Pair)> {
       if pointers_are_current(joins)
           and prohibitions_fit(joins, declared)
           and root == root_of(joins, root) {
-        are_filed(result, root, joins, declared)
+        are_filed(result, [root], joins, declared)
       }
     }
   }
@@ -183,32 +280,27 @@ internal spec fn Remains.fit(
 
 // Whether each prohibition is listed with each of these members that it names, and no other is.
 internal spec fn are_filed_with(filed: [(Id, Pair)], members: [Int], declared: [Pair]) -> Bool {
-  every member: Id {
-    every pair: Pair {
-      filed.has((member, pair))
-        == (members.has(member)
-          and declared.has(pair)
-          and (member == pair.lower or member == pair.higher))
-    }
-  }
-}
-
-// Whether each prohibition that touches a group is listed, with the member that it names.
-internal spec fn are_filed(
-  filed: [(Id, Pair)],
-  member: Int,
-  joins: [Join],
-  declared: [Pair],
-) -> Bool {
   (every entry in filed {
     declared.has(entry.1)
       and (entry.0 == entry.1.lower or entry.0 == entry.1.higher)
-      and are_joined(joins, entry.0, member)
+      and members.has(entry.0)
   })
     and every pair in declared {
-      if pair.touches(joins, member) {
-        any entry in filed { entry.1 == pair }
-      }
+      (not members.has(pair.lower) or filed.has((pair.lower, pair)))
+        and (not members.has(pair.higher) or filed.has((pair.higher, pair)))
+    }
+}
+
+// The same, for the members under some roots.
+spec fn are_filed(filed: [(Id, Pair)], roots: [Id], joins: [Join], declared: [Pair]) -> Bool {
+  (every entry in filed {
+    declared.has(entry.1)
+      and (entry.0 == entry.1.lower or entry.0 == entry.1.higher)
+      and is_under(entry.0, roots, joins)
+  })
+    and every pair in declared {
+      (not is_under(pair.lower, roots, joins) or filed.has((pair.lower, pair)))
+        and (not is_under(pair.higher, roots, joins) or filed.has((pair.higher, pair)))
     }
 }
 
@@ -217,7 +309,11 @@ spec fn reads_fit(joins: [Join], declared: [Pair]) -> Bool {
   pointers_are_current(joins)
     and records_are_current(joins)
     and prohibitions_fit(joins, declared)
-    and every Stamp.new(_) returned stamp { listing.ring_fits(joins, stamp) }
+    and rings_fit(joins)
+}
+
+spec fn rings_fit(joins: [Join]) -> Bool {
+  every Stamp.new(_) returned stamp { listing.ring_fits(joins, stamp) }
 }
 
 spec fn records_are_current(joins: [Join]) -> Bool {
@@ -228,9 +324,10 @@ spec fn records_are_current(joins: [Join]) -> Bool {
 }
 
 spec fn prohibitions_fit(joins: [Join], declared: [Pair]) -> Bool {
-  every Nodes.prohibitions(root) returned pairs {
-    every pair: Pair {
-      pairs.has(pair) == (declared.has(pair) and pair.touches(joins, root))
+  (every pair in declared { not are_joined(joins, pair.lower, pair.higher) })
+    and every Nodes.prohibitions(root) returned pairs {
+      every pair: Pair {
+        pairs.has(pair) == (declared.has(pair) and pair.touches(joins, root))
+      }
     }
-  }
 }

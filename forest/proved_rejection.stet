@@ -57,6 +57,22 @@ pub fn State.reject(edit self, pairs: [Pair], remains: Remains) -> Size? {
       }
   }
 
+  prove every each in @matches {
+    remains.members.has(each.lower) == remains.members.has(each.higher)
+  }
+
+  prove every each in others {
+    remains.members.has(each.lower) == remains.members.has(each.higher)
+  }
+
+  prove every each: Pair {
+    remains.matches.has(each) == (others.has(each) and remains.members.has(each.lower))
+  }
+
+  prove every pair in pairs {
+    remains.members.has(pair.lower) and remains.members.has(pair.higher)
+  }
+
   // The search is given a place for each document that it looks up.
   prove every each in remains.matches + pairs {
     remains.members.has(each.lower) and remains.members.has(each.higher)
@@ -68,6 +84,7 @@ pub fn State.reject(edit self, pairs: [Pair], remains: Remains) -> Size? {
 
   if routes.first_connected(remains.matches, pairs, remains.members) is some(at) { return at }
   @withdraw_all(pairs, remains)
+  prove every join in @joins { is_among(join, others) }
   prove every pair in pairs { not are_joined(@joins, pair.lower, pair.higher) } by {
     routes.links_are_a_route(@joins, others, pair)
   }

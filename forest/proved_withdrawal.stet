@@ -46,6 +46,12 @@ pub fn State.withdraw_all(edit self, withdrawn: [Pair], remains: Remains) {
       == (old @plain.nodes)[at].version(at) +% if remains.members.has(at) { 1 } else { 0 }
   }
 
+  prove every join in was {
+    is_among(join, standing) or remains.members.has(join.child_end)
+  } by {
+    history.merged_documents_are_joined(was)
+  }
+
   @plain.remove_matches(withdrawn, @joins, @declared)
   prove every member in remains.members { @has(member) }
 
@@ -60,12 +66,12 @@ pub fn State.withdraw_all(edit self, withdrawn: [Pair], remains: Remains) {
 
   // The withdrawn matches no longer hold anything together.
   prove every join in now { is_among(join, standing) }
+
+  // A prohibition may lie between two of the groups, but the rebuild joins nothing that was apart.
+  prove every join in now { are_joined(was, join.child_end, join.parent_end) }
   prove every other in @declared { not are_joined(now, other.lower, other.higher) } by {
-    if not remains.members.has(other.higher) {
-      dissolving.a_rebuild_leaves_other_groups(was, now, remains.members, other.higher, other.lower)
-    } else {
-      dissolving.a_rebuild_leaves_other_groups(was, now, remains.members, other.lower, other.higher)
-    }
+    routes.joined_by_more(now, was, other.lower)
+    routes.joined_by_more(now, was, other.higher)
   }
 
   prove every other in standing { are_joined(now, other.lower, other.higher) } by {

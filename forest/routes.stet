@@ -29,6 +29,15 @@ pub fn first_connected(matches: [Pair], pairs: [Pair], members: [Int]) -> Size? 
   }
 
   for at, pair in pairs {
+    invariant every one, one_place in places {
+      every other, other_place in places {
+        (sets.smallest_in_set(one_place) == sets.smallest_in_set(other_place))
+          == are_joined(as_joins(matches), one, other)
+      }
+    }
+
+    invariant every earlier_pair in pairs[..at] { not has_route(matches, earlier_pair) }
+
     if sets.find(places[pair.lower]) == sets.find(places[pair.higher]) { return at }
   }
 
@@ -83,7 +92,7 @@ proof fn matches_are_routes(matches: [Pair]) {
   claim every pair in matches { has_route(matches, pair) }
 }
 
-proof fn joined_by_more(few: [Join], more: [Join], document: Int) {
+pub proof fn joined_by_more(few: [Join], more: [Join], document: Int) {
   require every join in few { are_joined(more, join.child_end, join.parent_end) }
   claim are_joined(more, document, root_of(few, document))
 
