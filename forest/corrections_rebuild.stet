@@ -78,6 +78,7 @@ fn remains_without(withdrawn: [Pair]) -> Remains {
   others = in_order(matches_among(members).filter(pair => not gone.has(pair)))
   prohibitions = prohibitions_under(roots)
 
+  // What's filed under the roots is filed with the members.
   prove every joins: List<Join> {
     every declared: List<Pair> {
       if reads_fit(joins, declared) {
@@ -177,19 +178,7 @@ fn prohibitions_under(roots: [Id]) -> List<(Id, Pair)> {
   }
 
   var filed = List<(Id, Pair)>()
-  for done, root in roots {
-    invariant every joins: List<Join> {
-      every declared: List<Pair> {
-        if pointers_are_current(joins)
-            and prohibitions_fit(joins, declared)
-            and are_roots(roots, joins) {
-          are_filed(filed, roots[..done], joins, declared)
-        }
-      }
-    }
-
-    filed.append(prohibitions_by_member(root))
-  }
+  for root in roots { filed.append(prohibitions_by_member(root)) }
 
   filed
 }

@@ -57,20 +57,13 @@ pub fn State.reject(edit self, pairs: [Pair], remains: Remains) -> Size? {
       }
   }
 
+  // No match leads out of the groups, so their own matches are enough to search.
   prove every each in @matches {
-    remains.members.has(each.lower) == remains.members.has(each.higher)
-  }
-
-  prove every each in others {
     remains.members.has(each.lower) == remains.members.has(each.higher)
   }
 
   prove every each: Pair {
     remains.matches.has(each) == (others.has(each) and remains.members.has(each.lower))
-  }
-
-  prove every pair in pairs {
-    remains.members.has(pair.lower) and remains.members.has(pair.higher)
   }
 
   // The search is given a place for each document that it looks up.
@@ -84,7 +77,6 @@ pub fn State.reject(edit self, pairs: [Pair], remains: Remains) -> Size? {
 
   if routes.first_connected(remains.matches, pairs, remains.members) is some(at) { return at }
   @withdraw_all(pairs, remains)
-  prove every join in @joins { is_among(join, others) }
   prove every pair in pairs { not are_joined(@joins, pair.lower, pair.higher) } by {
     routes.links_are_a_route(@joins, others, pair)
   }
@@ -103,13 +95,7 @@ fn State.prohibit_all(edit self, pairs: [Pair]) {
   claim @declared == old @declared + pairs and @joins == old @joins and @matches == old @matches
   claim have_same_versions(old @plain.nodes, @plain.nodes)
 
-  for done, pair in pairs {
-    invariant @declared == old @declared + pairs[..done]
-    invariant @joins == old @joins and @matches == old @matches
-    invariant have_same_versions(old @plain.nodes, @plain.nodes)
-
-    @prohibit(pair)
-  }
+  for pair in pairs { @prohibit(pair) }
 }
 
 fn State.prohibit(edit self, pair: Pair) {

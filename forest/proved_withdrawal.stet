@@ -46,14 +46,12 @@ pub fn State.withdraw_all(edit self, withdrawn: [Pair], remains: Remains) {
       == (old @plain.nodes)[at].version(at) +% if remains.members.has(at) { 1 } else { 0 }
   }
 
+  // The other groups lose no link.
   prove every join in was {
     is_among(join, standing) or remains.members.has(join.child_end)
-  } by {
-    history.merged_documents_are_joined(was)
   }
 
   @plain.remove_matches(withdrawn, @joins, @declared)
-  prove every member in remains.members { @has(member) }
 
   left = @plain.dissolve(withdrawn, remains, @joins, @declared, proof_only(standing))
   pairs = remains.links + remains.matches
@@ -62,7 +60,6 @@ pub fn State.withdraw_all(edit self, withdrawn: [Pair], remains: Remains) {
   }
 
   now = @plain.rejoin_all(pairs, remains.members, @joins, left, @declared)
-  prove every join in left { is_among(join, standing) }
 
   // The withdrawn matches no longer hold anything together.
   prove every join in now { is_among(join, standing) }

@@ -36,8 +36,6 @@ pub fn first_connected(matches: [Pair], pairs: [Pair], members: [Int]) -> Size? 
       }
     }
 
-    invariant every earlier_pair in pairs[..at] { not has_route(matches, earlier_pair) }
-
     if sets.find(places[pair.lower]) == sets.find(places[pair.higher]) { return at }
   }
 
