@@ -4,7 +4,7 @@ import cores
 import families { Families }
 import random
 
-type Workload = path | tangle | pair
+type Workload = path | tangle | pair | two_families | star | many_pairs | ring
 
 const repeats = 10_000
 
@@ -66,6 +66,35 @@ fn time_pair() {
   })
 }
 
+// Every pair of 600 documents is matched, whatever the size of the large group.
+fn time_two_families() {
+  Console.print("Two families of 300, all matched")
+  for first in 0..600 {
+    for second in first + 1..600 { _ = families.merge(first, second) }
+  }
+
+  pairs = List.filled_by(300 * 300, at => (at / 300, 300 + at % 300))
+  report("rejecting the {pairs.size} matches between them", () => families.reject_all(pairs))
+}
+
+fn time_list(what: Str, pairs: [(Int, Int)]) {
+  Console.print(what)
+  for (first, second) in pairs { _ = families.merge(first, second) }
+  report("rejecting all {pairs.size} matches", () => families.reject_all(pairs))
+}
+
+fn time_ring() {
+  Console.print("A ring of three")
+  report("{repeats} rounds of three merges, a list of two and two lifts", () => {
+    for _ in 0..repeats {
+      for (first, second) in [(0, 1), (1, 2), (0, 2)] { _ = families.merge(first, second) }
+      families.reject_all([(0, 1), (0, 2)])
+      families.lift(0, 1)
+      families.lift(0, 2)
+    }
+  })
+}
+
 fn main() -> u8 {
   size = (if Env.args() is [argument] { argument.to_int() } else { none }) else {
     Log.line("usage: corrections DOCUMENTS")
@@ -73,7 +102,7 @@ fn main() -> u8 {
   }
 
   for workload in Workload.all {
-    with Families = families.new(3 * size) {
+    with Families = families.new(max(3 * size, 600)) {
       // Locks cost almost nothing unless there's a second thread.
       cores.each(2, thread => {
         if thread > 0 { return }
@@ -81,6 +110,11 @@ fn main() -> u8 {
           :path => time_path(size)
           :tangle => time_tangle(size)
           :pair => time_pair()
+          :two_families => time_two_families()
+          :star => time_list("A star of {size}", List.filled_by(size - 1, at => (0, at + 1)))
+          :many_pairs =>
+            time_list("{size} groups of two", List.filled_by(size, at => (2 * at, 2 * at + 1)))
+          :ring => time_ring()
         }
       })
     }
