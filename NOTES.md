@@ -38,5 +38,6 @@ None.
 - A refusal names its prohibition with the lower number first. If several are responsible, it names any one of them.
 - A match that joins two groups becomes a link. So there's one chain between two documents, and a later, more direct match doesn't shorten it.
 - If a link is withdrawn and its group stays whole, the first match that bridges the gap becomes a link, going by lower number and then by higher. No other link changes.
+- A merge or a prohibition has no turn kept for it, so nonstop corrections can delay it.
 - Of a merge and a prohibition that contradict each other, the one that locks the roots first wins.
 - A collection is only in memory, and lasts until its `with` block ends. If it doesn't fit, the program runs out of memory at the `with`, though `new` succeeded.
