@@ -1,3 +1,88 @@
+// Worked examples of each call, on one thread. Generated calls and simulated races are in tests/,
+// and test/ has the scripts that need real threads, real time or a program of their own.
+
+// Enough documents that a test times out if its work goes with their square.
+const many = 50_000
+
+fn matched_pairs(document: Int) -> List<(Int, Int)> {
+  matches_of(document).map(pair => (pair.first, pair.second))
+}
+
+fn prohibited_pairs(document: Int) -> List<(Int, Int)> {
+  prohibitions_of(document).map(pair => (pair.first, pair.second))
+}
+
+fn links_through(path: [Int]) -> List<Link> {
+  List.filled_by(path.size - 1, at => Link { from: path[at], to: path[at + 1] })
+}
+
+// ## Collections and their documents
+
+expect new(-1) fails InvalidCount { count: -1 }
+expect new(max_documents + 1) fails InvalidCount { .. }
+expect new(max_documents) succeeds
+
+test "an empty collection has no documents" with Families = new(0) {
+  expect merge(0, 0) fails UnknownDocument { document: 0 }
+  expect groups().is_empty()
+}
+
+test "each `with` starts an empty collection, even from the same value" {
+  collection = new(6)
+  with Families = collection {
+    keep_apart(0, 5)
+    expect merge(1, 2) == :joined
+  }
+
+  with Families = collection {
+    expect groups() == [[0], [1], [2], [3], [4], [5]]
+    expect merge(0, 5) == :joined
+  }
+}
+
+test "a number outside the collection is refused" with Families = new(3) {
+  document = each(-1, 3, 4, 1 << 32, Int.min_value(), Int.max_value())
+  expect merge(0, document) fails UnknownDocument(e) and e.document == document
+  expect merge(document, 0) fails UnknownDocument(e) and e.document == document
+  expect keep_apart(0, document) fails UnknownDocument(e) and e.document == document
+  expect keep_apart(document, 0) fails UnknownDocument(e) and e.document == document
+  expect are_together(document, document) fails UnknownDocument(e) and e.document == document
+  expect chain(0, document) fails UnknownDocument(e) and e.document == document
+  expect chain(document, 0) fails UnknownDocument(e) and e.document == document
+  expect group_of(document) fails UnknownDocument(e) and e.document == document
+  expect withdraw(0, document) fails UnknownDocument(e) and e.document == document
+  expect withdraw(document, 0) fails UnknownDocument(e) and e.document == document
+  expect reject(0, document) fails UnknownDocument(e) and e.document == document
+  expect reject(document, 0) fails UnknownDocument(e) and e.document == document
+  expect reject_all([(0, 1), (0, document)]) fails UnknownDocument(e) and e.document == document
+  expect reject_all([(document, 0)]) fails UnknownDocument(e) and e.document == document
+  expect lift(0, document) fails UnknownDocument(e) and e.document == document
+  expect lift(document, 0) fails UnknownDocument(e) and e.document == document
+  expect matches_of(document) fails UnknownDocument(e) and e.document == document
+  expect prohibitions_of(document) fails UnknownDocument(e) and e.document == document
+  expect groups() == [[0], [1], [2]]
+}
+
+// The runtime has 256 locks, so these three may all have the same one.
+test "groups that share a lock stay distinct" with Families = new(600) {
+  expect merge(0, 256) == :joined
+  keep_apart(256, 512)
+  expect merge(512, 0) fails Prohibition { first: 256, second: 512 }
+  expect group_of(0) == [0, 256]
+}
+
+test "each failure says what was wrong" {
+  expect "{Prohibition { first: 1, second: 2 }}" == "documents 1 and 2 must stay apart"
+  expect "{AlreadyTogether { first: 2, second: 1 }}" == "documents 2 and 1 are already in one group"
+  expect "{NotAMatch { first: 2, second: 1 }}" == "there is no match of documents 2 and 1"
+  expect "{NotAProhibition { first: 2, second: 1 }}"
+    == "there is no prohibition on documents 2 and 1"
+  expect "{UnknownDocument { document: 9 }}" == "there is no document 9"
+  expect "{InvalidCount { count: -1 }}" == "a collection has 0 to 4294967295 documents, not -1"
+}
+
+// ## Merging and keeping apart
+
 test "a merge joins whole groups" with Families = new(5) {
   expect merge(0, 1) == :joined
   expect merge(2, 3) == :joined
@@ -11,6 +96,18 @@ test "a document is always together with itself" with Families = new(1) {
   expect are_together(0, 0)
   expect merge(0, 0) == :already_together
   expect keep_apart(0, 0) fails AlreadyTogether { first: 0, second: 0 }
+}
+
+test "each accepted merge of two documents is one match" with Families = new(5) {
+  keep_apart(4, 2)
+  expect merge(2, 1) == :joined and merge(0, 1) == :joined
+  for (first, second) in [(1, 2), (2, 0), (0, 2), (1, 1)] {
+    expect merge(first, second) == :already_together
+  }
+
+  expect merge(0, 4) fails Prohibition { .. }
+  expect matched_pairs(1) == [(0, 1), (0, 2), (1, 2)]
+  expect matched_pairs(3).is_empty() and matched_pairs(4).is_empty()
 }
 
 test "a refused merge names the prohibition between its groups" with Families = new(6) {
@@ -49,6 +146,37 @@ test "a prohibition can be repeated, in either order" with Families = new(2) {
   expect merge(1, 0) fails Prohibition { first: 0, second: 1 }
 }
 
+// ## Listings and chains
+
+test "listings are in order, and include documents that are alone" with Families = new(6) {
+  expect merge(5, 3) == :joined and merge(4, 2) == :joined and merge(3, 0) == :joined
+  expect groups() == [[0, 3, 5], [1], [2, 4]]
+  expect group_of(5) == [0, 3, 5] and group_of(1) == [1]
+}
+
+test "a chain goes by the documents that were merged, and not by their roots"
+    with Families = new(6) {
+  for (first, second) in [(0, 1), (2, 3), (3, 1), (4, 2)] { expect merge(first, second) == :joined }
+  expect merge(0, 4) == :already_together
+  expect chain(0, 4) == links_through([0, 1, 3, 2, 4])
+  expect chain(2, 1) == links_through([2, 3, 1])
+  expect chain(3, 3) == links_through([3])
+  expect chain(0, 5) is none
+}
+
+test "a long chain is found in the deepest tree that merges can make" with Families = new(4096) {
+  for level in 0..12 {
+    for middle in (1 << level)..4096 by 2 << level { expect merge(middle - 1, middle) == :joined }
+  }
+
+  everything = List.filled_by(4096, document => document)
+  expect groups() == [everything] and group_of(4095) == everything
+  expect chain(0, 4095) == links_through(everything)
+  expect chain(4095, 0) == links_through(everything.reversed())
+}
+
+// ## Lifting a prohibition
+
 test "lifting one prohibition leaves the others, and merges nothing" with Families = new(4) {
   expect merge(0, 1) == :joined and merge(2, 3) == :joined
   keep_apart(0, 2)
@@ -75,17 +203,7 @@ test "only a standing prohibition can be lifted, and it can be declared again"
   expect merge(0, 2) fails Prohibition { first: 1, second: 2 }
 }
 
-test "each accepted merge of two documents is one match" with Families = new(5) {
-  keep_apart(4, 2)
-  expect merge(2, 1) == :joined and merge(0, 1) == :joined
-  for (first, second) in [(1, 2), (2, 0), (0, 2), (1, 1)] {
-    expect merge(first, second) == :already_together
-  }
-
-  expect merge(0, 4) fails Prohibition { .. }
-  expect matched_pairs(1) == [(0, 1), (0, 2), (1, 2)]
-  expect matched_pairs(3).is_empty() and matched_pairs(4).is_empty()
-}
+// ## Withdrawing a match
 
 test "withdrawing the only match between two parts splits their group" with Families = new(6) {
   for at in 0..3 { expect merge(at, at + 1) == :joined }
@@ -140,6 +258,8 @@ test "only a standing match can be withdrawn, and it can be reported again" with
   expect withdraw(0, 1) fails NotAMatch { first: 0, second: 1 }
   expect merge(0, 1) == :joined
 }
+
+// ## Rejecting one match
 
 test "rejecting a match splits its group, and keeps the halves apart" with Families = new(4) {
   for at in 0..3 { expect merge(at, at + 1) == :joined }
@@ -205,6 +325,8 @@ test "a match can be rejected once no other route is left" with Families = new(4
   expect groups() == [[0, 1], [2], [3]] and prohibited_pairs(2) == [(0, 2), (2, 3)]
 }
 
+// ## Rejecting a list
+
 test "a list can reject matches that can't be rejected alone" with Families = new(4) {
   expect merge(0, 1) == :joined and merge(0, 2) == :joined and merge(2, 3) == :joined
   expect merge(1, 3) == :already_together and merge(1, 2) == :already_together
@@ -238,6 +360,8 @@ test "a prohibition between two of a list's groups stays with both" with Familie
   expect merge(0, 3) == :joined
 }
 
+// ## Many matches or prohibitions
+
 test "a document can have any number of matches" with Families = new(many) {
   set_time_limit(10s)
   for document in reverse 1..many { expect merge(document, 0) == :joined }
@@ -250,112 +374,8 @@ test "a document can have any number of matches" with Families = new(many) {
   expect matched_pairs(0) == List.filled_by(many - 3, at => (0, at + 2))
 }
 
-fn matched_pairs(document: Int) -> List<(Int, Int)> {
-  matches_of(document).map(pair => (pair.first, pair.second))
-}
-
-fn prohibited_pairs(document: Int) -> List<(Int, Int)> {
-  prohibitions_of(document).map(pair => (pair.first, pair.second))
-}
-
-test "listings are in order, and include documents that are alone" with Families = new(6) {
-  expect merge(5, 3) == :joined and merge(4, 2) == :joined and merge(3, 0) == :joined
-  expect groups() == [[0, 3, 5], [1], [2, 4]]
-  expect group_of(5) == [0, 3, 5] and group_of(1) == [1]
-}
-
-test "a chain goes by the documents that were merged, and not by their roots"
-    with Families = new(6) {
-  for (first, second) in [(0, 1), (2, 3), (3, 1), (4, 2)] { expect merge(first, second) == :joined }
-  expect merge(0, 4) == :already_together
-  expect chain(0, 4) == links_through([0, 1, 3, 2, 4])
-  expect chain(2, 1) == links_through([2, 3, 1])
-  expect chain(3, 3) == links_through([3])
-  expect chain(0, 5) is none
-}
-
-test "a long chain is found in the deepest tree that merges can make" with Families = new(4096) {
-  for level in 0..12 {
-    for middle in (1 << level)..4096 by 2 << level { expect merge(middle - 1, middle) == :joined }
-  }
-
-  everything = List.filled_by(4096, document => document)
-  expect groups() == [everything] and group_of(4095) == everything
-  expect chain(0, 4095) == links_through(everything)
-  expect chain(4095, 0) == links_through(everything.reversed())
-}
-
-fn links_through(path: [Int]) -> List<Link> {
-  List.filled_by(path.size - 1, at => Link { from: path[at], to: path[at + 1] })
-}
-
-test "a number outside the collection is refused" with Families = new(3) {
-  document = each(-1, 3, 4, 1 << 32, Int.min_value(), Int.max_value())
-  expect merge(0, document) fails UnknownDocument(e) and e.document == document
-  expect merge(document, 0) fails UnknownDocument(e) and e.document == document
-  expect keep_apart(0, document) fails UnknownDocument(e) and e.document == document
-  expect keep_apart(document, 0) fails UnknownDocument(e) and e.document == document
-  expect are_together(document, document) fails UnknownDocument(e) and e.document == document
-  expect chain(0, document) fails UnknownDocument(e) and e.document == document
-  expect chain(document, 0) fails UnknownDocument(e) and e.document == document
-  expect group_of(document) fails UnknownDocument(e) and e.document == document
-  expect withdraw(0, document) fails UnknownDocument(e) and e.document == document
-  expect withdraw(document, 0) fails UnknownDocument(e) and e.document == document
-  expect reject(0, document) fails UnknownDocument(e) and e.document == document
-  expect reject(document, 0) fails UnknownDocument(e) and e.document == document
-  expect reject_all([(0, 1), (0, document)]) fails UnknownDocument(e) and e.document == document
-  expect reject_all([(document, 0)]) fails UnknownDocument(e) and e.document == document
-  expect lift(0, document) fails UnknownDocument(e) and e.document == document
-  expect lift(document, 0) fails UnknownDocument(e) and e.document == document
-  expect matches_of(document) fails UnknownDocument(e) and e.document == document
-  expect prohibitions_of(document) fails UnknownDocument(e) and e.document == document
-  expect groups() == [[0], [1], [2]]
-}
-
-test "an empty collection has no documents" with Families = new(0) {
-  expect merge(0, 0) fails UnknownDocument { document: 0 }
-  expect groups().is_empty()
-}
-
-// The runtime has 256 locks, so these three may all have the same one.
-test "groups that share a lock stay distinct" with Families = new(600) {
-  expect merge(0, 256) == :joined
-  keep_apart(256, 512)
-  expect merge(512, 0) fails Prohibition { first: 256, second: 512 }
-  expect group_of(0) == [0, 256]
-}
-
-test "each `with` starts an empty collection, even from the same value" {
-  collection = new(6)
-  with Families = collection {
-    keep_apart(0, 5)
-    expect merge(1, 2) == :joined
-  }
-
-  with Families = collection {
-    expect groups() == [[0], [1], [2], [3], [4], [5]]
-    expect merge(0, 5) == :joined
-  }
-}
-
-expect new(-1) fails InvalidCount { count: -1 }
-expect new(max_documents + 1) fails InvalidCount { .. }
-expect new(max_documents) succeeds
-
-test "each failure says what was wrong" {
-  expect "{Prohibition { first: 1, second: 2 }}" == "documents 1 and 2 must stay apart"
-  expect "{AlreadyTogether { first: 2, second: 1 }}" == "documents 2 and 1 are already in one group"
-  expect "{NotAMatch { first: 2, second: 1 }}" == "there is no match of documents 2 and 1"
-  expect "{NotAProhibition { first: 2, second: 1 }}"
-    == "there is no prohibition on documents 2 and 1"
-  expect "{UnknownDocument { document: 9 }}" == "there is no document 9"
-  expect "{InvalidCount { count: -1 }}" == "a collection has 0 to 4294967295 documents, not -1"
-}
-
-// Each of these three would take far too many steps, and so time out, without the saving that it
+// Each of the next three would take far too many steps, and so time out, without the saving that it
 // names.
-const many = 50_000
-
 test "a long list of prohibitions isn't searched for each small group" with Families = new(many) {
   set_time_limit(10s)
   for document in 1..many { keep_apart(0, document) }
