@@ -40,6 +40,15 @@ test "each `with` starts an empty collection, even from the same value" {
   }
 }
 
+test "a collection inside another leaves the outer one as it was" with Families = new(4) {
+  expect merge(0, 1) == :joined
+  keep_apart(2, 3)
+  with Families = new(8) { expect merge(2, 3) == :joined and merge(2, 7) == :joined }
+  expect groups() == [[0, 1], [2], [3]]
+  expect merge(3, 2) fails Prohibition { first: 2, second: 3 }
+  expect merge(2, 7) fails UnknownDocument { document: 7 }
+}
+
 test "a number outside the collection is refused" with Families = new(3) {
   document = each(-1, 3, 4, 1 << 32, Int.min_value(), Int.max_value())
   expect merge(0, document) fails UnknownDocument(e) and e.document == document
@@ -358,6 +367,46 @@ test "a prohibition between two of a list's groups stays with both" with Familie
   expect prohibited_pairs(1) == [(0, 1), (1, 2)] and prohibited_pairs(2) == [(1, 2), (2, 3)]
   expect merge(2, 1) fails Prohibition { first: 1, second: 2 }
   expect merge(0, 3) == :joined
+}
+
+test "the lowest matches that bridge the gaps replace a list's links" with Families = new(5) {
+  for document in 1..5 { expect merge(0, document) == :joined }
+  for (first, second) in [(3, 4), (2, 4), (1, 4), (1, 3)] {
+    expect merge(first, second) == :already_together
+  }
+
+  reject_all([(0, 4), (0, 3), (0, 2), (0, 1)])
+  expect groups() == [[0], [1, 2, 3, 4]] and chain(3, 2) == links_through([3, 1, 4, 2])
+  expect withdraw(1, 4) == :still_together and chain(3, 2) == links_through([3, 4, 2])
+}
+
+test "a list that fails leaves every match and link, and prohibits nothing" with Families = new(4) {
+  for at in 0..3 { expect merge(at, at + 1) == :joined }
+  expect merge(0, 2) == :already_together and merge(0, 3) == :already_together
+  expect reject_all([(3, 0), (0, 2), (0, 3)]) fails AlreadyTogether { first: 3, second: 0 }
+  expect reject_all([(0, 1), (2, 2)]) fails NotAMatch { first: 2, second: 2 }
+  expect matched_pairs(0) == [(0, 1), (0, 2), (0, 3), (1, 2), (2, 3)]
+  expect prohibited_pairs(0).is_empty() and chain(0, 3) == links_through([0, 1, 2, 3])
+}
+
+test "a list's prohibitions are lifted one at a time, and a repeated pair only once"
+    with Families = new(3) {
+  expect merge(0, 1) == :joined and merge(1, 2) == :joined and merge(0, 2) == :already_together
+  reject_all([(0, 1), (1, 0), (0, 2)])
+  lift(1, 0)
+  expect lift(0, 1) fails NotAProhibition { first: 0, second: 1 }
+  expect merge(0, 1) fails Prohibition { first: 0, second: 2 }
+  lift(0, 2)
+  expect merge(2, 0) == :joined
+  expect matched_pairs(0) == [(0, 2), (1, 2)] and chain(0, 1) == links_through([0, 2, 1])
+}
+
+test "a list can part documents that share a lock" with Families = new(600) {
+  expect merge(0, 256) == :joined and merge(256, 512) == :joined
+  reject_all([(512, 256), (0, 256)])
+  expect prohibited_pairs(256) == [(0, 256), (256, 512)]
+  expect merge(0, 512) == :joined
+  expect group_of(0) == [0, 512] and group_of(256) == [256]
 }
 
 // ## Many matches or prohibitions
