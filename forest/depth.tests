@@ -1,7 +1,8 @@
 // A deep tree gives the right answers, but slowly. So these tests look at the nodes themselves.
 
 import ../families { Families, Nodes }
-import ../tests/requests { Step, document_count, perform, requests_for }
+import ../tests/requests { document_count, perform }
+import ../tests/steps { Step, requests_for }
 
 // Counts the merges that `chain` may have to climb, which no shortcut can skip.
 fn depth_of(document: Int) -> Int {

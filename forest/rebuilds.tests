@@ -2,7 +2,8 @@
 // versions show how much work a correction took.
 
 import ../families { Families, Nodes }
-import ../tests/requests { Document, Pairs, crossing, document_count, perform }
+import ../tests/requests { Document, Pairs, document_count, perform }
+import ../tests/steps { crossing }
 
 test "rejecting any list rebuilds its groups once, and no others" (
   merged: Pairs,

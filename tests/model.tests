@@ -1,4 +1,5 @@
-// A plain version of the package, written from SPEC.md and NOTES.md. It only remembers what stands.
+// A plain version of the package, written from SPEC.md, README.md and NOTES.md. It only remembers
+// what stands.
 
 // Each pair has its lower number first. The links are among the matches.
 pub data Model {

@@ -3,10 +3,10 @@
 import concurrency_check
 import cores
 import families { Families }
+import ./judge { audit, fits, perform_and_check }
 import ./model { Model }
-import ./requests {
-  Request, Step, audit, document_count, fits, perform, perform_and_check, requests_for,
-}
+import ./requests { Request, document_count, perform }
+import ./steps { Step, requests_for }
 
 // Makes the `setup` requests, and then each script's on a thread of its own. Some order of all the
 // calls, one at a time, has to explain every answer and the state that they leave.

@@ -1,8 +1,10 @@
+// Generated calls on one thread, with each answer judged by the model.
+
 import families { Families }
+import ./judge { audit, perform_and_check }
 import ./model { Model }
-import ./requests {
-  Document, Pairs, Request, Step, audit, crossing, document_count, perform_and_check, requests_for,
-}
+import ./requests { Document, Pairs, Request, document_count }
+import ./steps { Step, crossing, requests_for }
 
 test "one thread's answers agree with the model" (steps: List<Request>) {
   with Families = families.new(document_count) {
