@@ -205,7 +205,12 @@ test "any three threads agree with the model" (setup: Script, a: Script, b: Scri
 
 type Steps = List<Step> where it.size <= 4
 
-test "so do three that often take decisions back" (setup: Steps, a: Steps, b: Steps, c: Steps) {
+test "three threads that often take decisions back agree with the model" (
+  setup: Steps,
+  a: Steps,
+  b: Steps,
+  c: Steps,
+) {
   start = path + [:keep_apart(3, 4)] + requests_for(setup)
   race(start, [a, b, c].map(steps => requests_for(steps, start)))
 }

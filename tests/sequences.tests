@@ -13,7 +13,7 @@ test "one thread's answers agree with the model" (steps: List<Request>) {
   }
 }
 
-test "so do those of one that often takes its decisions back" (steps: List<Step>) {
+test "a thread that often takes its decisions back agrees with the model" (steps: List<Step>) {
   with Families = families.new(document_count) {
     var model = Model {}
     perform_and_check(edit model, requests_for(steps) + audit())
@@ -21,7 +21,7 @@ test "so do those of one that often takes its decisions back" (steps: List<Step>
 }
 
 // `extra` can leave a match in the list with another route, or put a pair there that's no match.
-test "so do those of one that cuts any documents off from the rest" (
+test "a list that cuts any documents off from the rest agrees with the model" (
   merged: Pairs,
   inside: List<Document>,
   extra: (Document, Document)?,
