@@ -173,12 +173,12 @@ The proofs are for any number of documents and calls. They work a step at a time
 - The steps that change the collection don't panic, unless memory runs out or the run-time check of their locks fails (see the last line). The code that searches, lists or keeps turns, even inside a withdrawal or a rejection, is only tested not to panic.
 
 **Where the proofs stop.** The proofs have two halves:
-- forest/proved.stet, proved_withdrawal.stet and proved_rejection.stet run each step's real code on real nodes, in a plain list with no locks. From any state that steps can leave, they prove what the step answers and that the rules still hold. A correction is proved stage by stage. The loop that joins a group up again, with its search for roots, is proved on a copy in plain_rebuild.stet, and the loop that files a list's prohibitions on one in proved_rejection.stet. The real loops' claims say which calls they make.
+- forest/proof/proved.stet, proved_withdrawal.stet and proved_rejection.stet run each step's real code on real nodes, in a plain list with no locks. From any state that steps can leave, they prove what the step answers and that the rules still hold. A correction is proved stage by stage. The loop that joins a group up again, with its search for roots, is proved on a copy in plain_rebuild.stet, and the loop that files a list's prohibitions on one in proved_rejection.stet. The real loops' claims say which calls they make.
 - The claims in families.stet, and in forest/'s forest.stet, search.stet, listing.stet, chains.stet, stamps.stet, routes.stet, corrections.stet and corrections_rebuild.stet, cover the code between the steps and stages. If the steps give such answers, a call gives each step what it needs, and returns the right result.
 
-The prover checks each half, and that a later merge can't spoil a pointer or a record that was read. It also checks that a withdrawal or a rejection gives a new version to every document that it moves, and that a step changes nothing on an old version. It doesn't check that the halves fit together, or that the copied loops are like the real ones, so compare them when you change either. forest/history.stet defines what a group is.
+The prover checks each half, and that a later merge can't spoil a pointer or a record that was read. It also checks that a withdrawal or a rejection gives a new version to every document that it moves, and that a step changes nothing on an old version. It doesn't check that the halves fit together, or that the copied loops are like the real ones, so compare them when you change either. forest/proof/history.stet defines what a group is.
 
-The claims on `start_collection`, in forest/proved.stet, cover the list of nodes that a `with` makes. The prover can't follow that list behind its locks, so the last step is only tested, below.
+The claims on `start_collection`, in forest/proof/proved.stet, cover the list of nodes that a `with` makes. The prover can't follow that list behind its locks, so the last step is only tested, below.
 
 **Only tested:**
 - The locking: that each step is whole, so that no answer shows half a merge, a withdrawal, a rejection or a list, that threads never deadlock, and that a call takes effect at one moment. tests/ compares every answer with a plain model, for generated calls on one thread and for simulated races. In a race, some order of the calls, one at a time, has to explain all of the answers. test/stress.stet checks the answers that eight real threads get, on up to a million documents. In test/whole_merges.stet, three real threads read while a fourth merges, and each answer has to have been true at one moment. test/whole_withdrawals.stet does the same while a match is withdrawn and merged again. In test/whole_rejections.stet a scanner repeats a match that a reviewer keeps rejecting, in test/lists.stet it repeats a ring, and in test/corrections.stet eight real threads make decisions and take them back.

@@ -40,7 +40,7 @@ internal locked port Nodes = Node
 pub type Collection { document_count: u32 }
 
 pub Collection is Families {
-  // `start_collection` in forest/proved.stet proves that this makes a node for each document.
+  // `start_collection` in forest/proof/proved.stet proves that this makes a node for each document.
   with Nodes = node.singletons(@document_count)
   with Lines = turns.empty_lines()
 

@@ -6,12 +6,12 @@
 
 import ../families { Nodes }
 import ./forest
-import ./history { Join, adoption_of, are_joined, group_size, is_history, rank }
-import ./meetings { is_below_meeting, met_at, splits }
 import ./node { Id, MergeRecord, is_record_of }
 import ./prohibitions { Pair }
 import ./search { pointers_fit }
 import ./stamps { Stamp }
+import ./proof/history { Join, adoption_of, are_joined, group_size, is_history, rank }
+import ./proof/meetings { is_below_meeting, met_at, splits }
 
 // Two documents that a caller merged, in the direction that the chain crosses them.
 pub data Link { from: Int, to: Int }

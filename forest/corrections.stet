@@ -6,15 +6,15 @@ part corrections_rebuild
 import ../families { Nodes }
 import ./chains
 import ./forest
-import ./history { Join, adoption_of, are_joined, is_history, root_of }
 import ./listing
-import ./meetings
 import ./node { Id }
 import ./prohibitions { Pair }
 import ./routes
 import ./search { Roots, find_root, pointers_are_current }
 import ./stamps { Stamp }
 import ./turns { with_every_lock }
+import ./proof/history { Join, adoption_of, are_joined, is_history, root_of }
+import ./proof/meetings
 
 pub type Withdrawn = split | still_together
 

@@ -22,7 +22,7 @@ fn Remains.size(self) -> Size {
 fn rebuild(remains: Remains) {
   spec pairs = remains.links + remains.matches
 
-  // It has the stages that plain_rebuild.stet is about, in the same order.
+  // It has the stages that proof/plain_rebuild.stet is about, in the same order.
   claim before file_all(_) { detach_all(remains.members) returned _ }
   claim before rejoin(_) { file_all(remains.prohibitions) returned _ }
   claim detach_all.calls.size == 1 and detach_all(remains.members) called

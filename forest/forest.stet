@@ -8,11 +8,11 @@
 // takes every lock, whatever keys it names.
 
 import ../families { Nodes }
-import ./history { Join, are_joined }
 import ./node { Id, MergeRecord }
 import ./prohibitions { Pair }
 import ./search { Roots, pointers_fit, separate_roots }
 import ./stamps { Stamp }
+import ./proof/history { Join, are_joined }
 
 // Returns false if the two were in one group already, and fails with a prohibition that forbids it.
 pub fn merge(first: Id, second: Id) -> Bool {

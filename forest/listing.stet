@@ -1,11 +1,11 @@
 // Lists groups as they were at one moment, while other threads go on merging.
 
 import ../families { Nodes }
-import ./history { Join, are_joined, group_size, is_history, root_of }
 import ./node { Id }
-import ./rings
 import ./stamps { Stamp }
 import ./turns { with_every_lock }
+import ./proof/history { Join, are_joined, group_size, is_history, root_of }
+import ./proof/rings
 
 // Returns the members of a document's group, in ascending order, holding one lock at a time.
 //

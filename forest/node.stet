@@ -1,13 +1,13 @@
 // One document's place in the forest. Nodes are locked one by one, and a root's lock stands for its
 // whole group.
 
-part node_depth, node_fit, node_merge, node_rebuild
+part proof/node_depth, proof/node_fit, proof/node_merge, proof/node_rebuild
 
-import ./dissolving { is_rebuild, is_unmoved }
-import ./history { Join, adoption_of, are_joined, is_above, is_history, root_of, size_under }
 import ./partners { Partners }
 import ./prohibitions { Pair, Prohibitions }
-import ./rings
+import ./proof/dissolving { is_rebuild, is_unmoved }
+import ./proof/history { Join, adoption_of, are_joined, is_above, is_history, root_of, size_under }
+import ./proof/rings
 
 // A document's number. It's narrow so that more nodes fit in the processor's cache.
 pub type Id = u32

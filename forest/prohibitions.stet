@@ -3,8 +3,8 @@
 // Each prohibition is filed with both of its documents' groups. So two groups have to stay apart
 // exactly when they share one, and a merge can tell without reading or locking any third group.
 
-import ./history { Join, are_joined }
 import ./node { Id }
+import ./proof/history { Join, are_joined }
 
 // The two documents of a prohibition or a match. They're in order so that it has only one spelling.
 pub data Pair { lower: Id, higher: Id }

@@ -1,10 +1,10 @@
 // Tells whether some matches lead from one document to another, without touching the forest.
 
 import graph { UnionFind }
-import ./dissolving { is_closed }
-import ./history { Join, are_joined, earlier, root_of }
 import ./node { Id }
 import ./prohibitions { Pair, is_among }
+import ./proof/dissolving { is_closed }
+import ./proof/history { Join, are_joined, earlier, root_of }
 
 // Returns the position of the first pair that the matches connect. `members` has every document
 // that either list names.

@@ -1,10 +1,10 @@
 // Finds roots. A search holds one lock at a time, so what it finds may be out of date at once.
 
 import ../families { Nodes }
-import ./history { Join, are_joined, is_above, root_of }
 import ./node { Id, Version }
 import ./prohibitions { Pair }
 import ./stamps { Stamp }
+import ./proof/history { Join, are_joined, is_above, root_of }
 
 // Two documents' roots, as they were last seen.
 pub data Roots { first: Id, second: Id }

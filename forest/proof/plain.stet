@@ -2,18 +2,18 @@
 
 part plain_rebuild
 
-import ../families { Nodes }
-import ./corrections { Remains }
-import ./dissolving { is_rebuild, without }
-import ./forest
-import ./history { Join, are_in_range, are_joined, is_history, root_of }
-import ./node {
+import ../../families { Nodes }
+import ../corrections { Remains }
+import ../forest
+import ../node {
   Id, Members, MergeRecord, Node, Version, have_match, have_same_matches, have_same_places,
   have_same_versions, is_merge,
 }
-import ./prohibitions { Pair, is_among }
-import ./search { Roots }
-import ./stamps { Stamp }
+import ../prohibitions { Pair, is_among }
+import ../search { Roots }
+import ../stamps { Stamp }
+import ./dissolving { is_rebuild, without }
+import ./history { Join, are_in_range, are_joined, is_history, root_of }
 
 pub data Plain { nodes: List<Node> }
 

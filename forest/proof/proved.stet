@@ -7,19 +7,19 @@
 
 part proved_rejection, proved_withdrawal
 
-import ../families { Families, Nodes }
-import ./corrections { Remains }
+import ../../families { Families, Nodes }
+import ../corrections { Remains }
+import ../forest
+import ../listing
+import ../node { Id, have_match, have_same_versions }
+import ../prohibitions { Pair, is_among }
+import ../routes { has_route }
+import ../search { Roots }
+import ../stamps { Stamp }
 import ./dissolving { is_rebuild }
-import ./forest
 import ./history { Join, are_joined, root_of, is_above }
-import ./listing
-import ./node { Id, have_match, have_same_versions }
 import ./plain { Plain }
-import ./prohibitions { Pair, is_among }
 import ./rings
-import ./routes { has_route }
-import ./search { Roots }
-import ./stamps { Stamp }
 
 // The nodes, and the decisions that stand. `joins` has the matches that are links.
 pub type State {
