@@ -4,6 +4,7 @@ pub module
 
 import ./forest/chains
 import ./forest/corrections
+import ./forest/decisions
 import ./forest/forest
 import ./forest/listing
 import ./forest/node { Id, Node }
@@ -317,7 +318,7 @@ pub fn chain(from: Int, to: Int) -> List<Link>? fails UnknownDocument uses Famil
 pub fn matches_of(document: Int) -> List<Match> fails UnknownDocument uses Families, Nodes {
   claim succeeds == is_known(document)
   claim if succeeds {
-    last corrections.matches_of(asked) returned listed
+    last decisions.matches_of(asked) returned listed
       and asked == document
       and result.size == listed.size
       and every at, pair in listed {
@@ -325,9 +326,9 @@ pub fn matches_of(document: Int) -> List<Match> fails UnknownDocument uses Famil
       }
   }
 
-  claim never uses Nodes except [corrections.matches_of]
+  claim never uses Nodes except [decisions.matches_of]
 
-  pairs = corrections.matches_of(id_of(document))
+  pairs = decisions.matches_of(id_of(document))
   pairs.map(pair => Match { first: pair.lower, second: pair.higher })
 }
 
@@ -336,7 +337,7 @@ pub fn prohibitions_of(document: Int) -> List<Prohibition> fails UnknownDocument
     uses Families, Nodes {
   claim succeeds == is_known(document)
   claim if succeeds {
-    last corrections.prohibitions_of(asked) returned listed
+    last decisions.prohibitions_of(asked) returned listed
       and asked == document
       and result.size == listed.size
       and every at, pair in listed {
@@ -344,9 +345,9 @@ pub fn prohibitions_of(document: Int) -> List<Prohibition> fails UnknownDocument
       }
   }
 
-  claim never uses Nodes except [corrections.prohibitions_of]
+  claim never uses Nodes except [decisions.prohibitions_of]
 
-  pairs = corrections.prohibitions_of(id_of(document))
+  pairs = decisions.prohibitions_of(id_of(document))
   pairs.map(pair => Prohibition { first: pair.lower, second: pair.higher })
 }
 

@@ -1,10 +1,11 @@
-// Takes back decisions, and lists those that stand. These calls are rare, so each holds every lock.
-// There's a fixed number of those, however large the collection is.
+// Takes back matches and prohibitions. These calls are rare, so each holds every lock. There's a
+// fixed number of those, however large the collection is.
 
 part corrections_rebuild
 
 import ../families { Nodes }
 import ./chains
+import ./decisions { in_order, is_in_order, matches_among, partners_fit }
 import ./forest
 import ./listing
 import ./node { Id }
@@ -174,83 +175,4 @@ fn roots_of(pair: Pair) -> Roots {
   }
 
   Roots { first: find_root(pair.lower), second: find_root(pair.higher) }
-}
-
-pub fn matches_of(document: Id) -> List<Pair> {
-  claim is_in_order(result)
-  claim last listing.group_of(stamp) returned members
-    and stamp.was_taken(document)
-    and every matches: List<Pair> {
-      if partners_fit(matches) {
-        every pair: Pair {
-          result.has(pair) == (matches.has(pair) and members.has(pair.lower))
-        }
-      }
-    }
-
-  claim never uses Nodes except [Nodes.version, listing.group_of, Nodes.partners]
-
-  in_order(listed_with_every_lock(() => matches_among(listing.group_of(Stamp(document)))))
-}
-
-fn matches_among(members: [Int]) -> List<Pair> {
-  claim every matches: List<Pair> {
-    if partners_fit(matches) {
-      every pair: Pair {
-        result.has(pair) == (matches.has(pair) and members.has(pair.lower))
-      }
-    }
-  }
-
-  var found = List<Pair>()
-  for member in members {
-    lower = Id(member)
-    found.append(Nodes.partners(member).map(higher => Pair { lower, higher }))
-  }
-
-  found
-}
-
-// Each list of partners that has been read has just its document's share of these matches.
-spec fn partners_fit(matches: [Pair]) -> Bool {
-  every Nodes.partners(lower) returned partners {
-    every pair: Pair {
-      pair.lower != lower or partners.has(pair.higher) == matches.has(pair)
-    }
-  }
-}
-
-pub fn prohibitions_of(document: Id) -> List<Pair> {
-  claim is_in_order(result)
-  claim last Nodes.prohibitions(root) returned pairs
-    and is_permutation(result, pairs)
-    and every joins: List<Join> {
-      if pointers_are_current(joins) { root == root_of(joins, document) }
-    }
-
-  claim never uses Nodes except [Nodes.version, find_root, Nodes.prohibitions]
-
-  in_order(listed_with_every_lock(() => Nodes.prohibitions(find_root(document))))
-}
-
-fn listed_with_every_lock(list: fn() -> List<Pair>) -> List<Pair> {
-  with_every_lock((edit work) => {
-    pairs = list()
-    work += pairs.size
-    pairs
-  })
-}
-
-fn in_order(take pairs: List<Pair>) -> List<Pair> {
-  claim is_permutation(result, old pairs) and is_in_order(result)
-
-  pairs.sort_by(pair => (pair.lower, pair.higher))
-  pairs
-}
-
-spec fn is_in_order(pairs: [Pair]) -> Bool {
-  every at in 1..pairs.size {
-    pairs[at - 1].lower < pairs[at].lower
-      or (pairs[at - 1].lower == pairs[at].lower and pairs[at - 1].higher <= pairs[at].higher)
-  }
 }
