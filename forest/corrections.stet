@@ -5,17 +5,14 @@ part corrections_rebuild
 
 import ../families { Nodes }
 import ./chains
-import ./decisions { in_order, is_in_order, matches_among, partners_fit }
 import ./forest
-import ./listing
 import ./node { Id }
 import ./prohibitions { Pair }
+import ./remains { Remains, remains_without }
 import ./routes
 import ./search { Roots, find_root, pointers_are_current }
-import ./stamps { Stamp }
 import ./turns { with_every_lock }
-import ./proof/history { Join, adoption_of, are_joined, is_history, root_of }
-import ./proof/meetings
+import ./proof/history { Join }
 
 pub type Withdrawn = split | still_together
 

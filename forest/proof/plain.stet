@@ -3,13 +3,14 @@
 part plain_rebuild
 
 import ../../families { Nodes }
-import ../corrections { Remains }
+import ../corrections
 import ../forest
 import ../node {
   Id, Members, MergeRecord, Node, Version, have_match, have_same_matches, have_same_places,
   have_same_versions, is_merge,
 }
 import ../prohibitions { Pair, is_among }
+import ../remains { Remains }
 import ../search { Roots }
 import ../stamps { Stamp }
 import ./dissolving { is_rebuild, without }

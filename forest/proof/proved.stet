@@ -8,11 +8,12 @@
 part proved_rejection, proved_withdrawal
 
 import ../../families { Families, Nodes }
-import ../corrections { Remains }
+import ../corrections
 import ../forest
 import ../listing
 import ../node { Id, have_match, have_same_versions }
 import ../prohibitions { Pair, is_among }
+import ../remains { Remains }
 import ../routes { has_route }
 import ../search { Roots }
 import ../stamps { Stamp }
