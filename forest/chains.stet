@@ -130,6 +130,8 @@ fn joining_link(from: Int, to: Int) -> Link? {
   }
 }
 
+// ## Terms for the claims
+
 // Whether the links lead from one document to the other, and each is one of these merges.
 spec fn leads(links: [Link], from: Int, to: Int, joins: [Join]) -> Bool {
   last = links.last() else return from == to

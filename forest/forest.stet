@@ -46,10 +46,6 @@ pub fn merge(first: Id, second: Id) -> Bool {
   }
 }
 
-spec fn has_decided() -> Bool {
-  try_merge returned true or try_merge failed _ or try_add_match returned true
-}
-
 // Returns false, and changes nothing, if the two are in one group.
 pub fn keep_apart(first: Id, second: Id) -> Bool {
   claim before separate_roots(one, other) { one.was_taken(first) and other.was_taken(second) }
@@ -92,18 +88,6 @@ pub fn are_together(first: Stamp, second: Stamp) -> Bool {
   }
 
   true
-}
-
-spec fn were_found(roots: Roots, first: Id, second: Id) -> Bool {
-  every joins: List<Join> {
-    if pointers_fit(joins) { roots.stand_for(first, second, joins) }
-  }
-}
-
-spec fn were_seen_together(first: Id, second: Id) -> Bool {
-  every joins: List<Join> {
-    if pointers_fit(joins) { are_joined(joins, first, second) }
-  }
 }
 
 // The next three return false, and change nothing, if either group has been rebuilt, or either root
@@ -185,4 +169,22 @@ fn attach(child: Id, parent: Id, child_end: Id, parent_end: Id) {
   record = MergeRecord { parent, child_end, parent_end, size }
   Nodes.adopt(parent, child_members)
   Nodes.become_child(child, record, parent_members.after_root)
+}
+
+// ## Terms for the claims
+
+spec fn has_decided() -> Bool {
+  try_merge returned true or try_merge failed _ or try_add_match returned true
+}
+
+spec fn were_found(roots: Roots, first: Id, second: Id) -> Bool {
+  every joins: List<Join> {
+    if pointers_fit(joins) { roots.stand_for(first, second, joins) }
+  }
+}
+
+spec fn were_seen_together(first: Id, second: Id) -> Bool {
+  every joins: List<Join> {
+    if pointers_fit(joins) { are_joined(joins, first, second) }
+  }
 }

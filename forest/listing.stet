@@ -40,31 +40,6 @@ pub fn group_of(stamp: Stamp) -> List<Int> {
   found
 }
 
-// Each next member that has been read is the one that these merges leave, and the group hasn't been
-// rebuilt.
-pub spec fn ring_fits(joins: [Join], stamp: Stamp) -> Bool {
-  is_history(joins)
-    and (every Nodes.next_member(at) returned next { rings.is_next(joins, next, at) })
-    and every Nodes.version(at) returned version {
-      at != stamp.document or version == stamp.version
-    }
-}
-
-// Whether `found` has just the members from `start` round to `at`, in that order.
-spec fn has_walked(joins: [Join], found: [Int], start: Int, at: Int) -> Bool {
-  are_joined(joins, at, start)
-    and found.size
-      == (if at == start { group_size(joins, start) } else { rings.distance(joins, start, at) })
-    and (every steps, member in found {
-      are_joined(joins, member, start) and rings.distance(joins, start, member) == steps
-    })
-    and every other: Int {
-      if are_joined(joins, other, start) and rings.distance(joins, start, other) < found.size {
-        found.has(other)
-      }
-    }
-}
-
 // Returns every group. Other threads wait while the pointers are copied, but not for the rest.
 pub fn groups(document_count: Size) -> List<List<Int>> {
   claim lists_each_once(result, document_count) and is_in_order(result)
@@ -82,51 +57,6 @@ pub fn groups(document_count: Size) -> List<List<Int>> {
 
 internal fn copy_pointers(document_count: Size) -> List<Id> {
   List.filled_by(document_count, at => Nodes.toward_root(at))
-}
-
-// Each document points at a member of its group, and only a root points at itself.
-pub spec fn point_toward_roots(pointers: [Id], joins: [Join]) -> Bool {
-  every document, pointer in pointers {
-    are_joined(joins, document, pointer)
-      and (pointer != document or root_of(joins, document) == document)
-  }
-}
-
-// Each of the documents is listed exactly once, and nothing else is.
-pub spec fn lists_each_once(listed: [List<Int>], document_count: Int) -> Bool {
-  (every document in 0..document_count {
-    any group in listed { group.has(document) }
-  })
-    and (every group in listed {
-      every member in group { 0 <= member < document_count }
-    })
-    and every g, group in listed {
-      every h, other in listed {
-        every i, member in group {
-          every j, other_member in other { member != other_member or (g == h and i == j) }
-        }
-      }
-    }
-}
-
-// Two documents are listed together just when the merges have joined them.
-pub spec fn lists_by_group(listed: [List<Int>], joins: [Join]) -> Bool {
-  every g, group in listed {
-    every h, other in listed {
-      every member in group {
-        every other_member in other { are_joined(joins, member, other_member) == (g == h) }
-      }
-    }
-  }
-}
-
-// Each group is in ascending order, and the groups are in the order of their lowest members.
-pub spec fn is_in_order(listed: [List<Int>]) -> Bool {
-  (every group in listed {
-    group.size > 0 and every j in 0..group.size {
-      every i in 0..j { group[i] < group[j] }
-    }
-  }) and every g in 1..listed.size { listed[g - 1][0] < listed[g][0] }
 }
 
 fn group_by_root(take pointers: List<Id>) -> List<List<Int>> {
@@ -206,4 +136,76 @@ fn gather(roots: [Id]) -> List<List<Int>> {
   }
 
   found
+}
+
+// ## Terms for the claims
+
+// Each next member that has been read is the one that these merges leave, and the group hasn't been
+// rebuilt.
+pub spec fn ring_fits(joins: [Join], stamp: Stamp) -> Bool {
+  is_history(joins)
+    and (every Nodes.next_member(at) returned next { rings.is_next(joins, next, at) })
+    and every Nodes.version(at) returned version {
+      at != stamp.document or version == stamp.version
+    }
+}
+
+// Whether `found` has just the members from `start` round to `at`, in that order.
+spec fn has_walked(joins: [Join], found: [Int], start: Int, at: Int) -> Bool {
+  are_joined(joins, at, start)
+    and found.size
+      == (if at == start { group_size(joins, start) } else { rings.distance(joins, start, at) })
+    and (every steps, member in found {
+      are_joined(joins, member, start) and rings.distance(joins, start, member) == steps
+    })
+    and every other: Int {
+      if are_joined(joins, other, start) and rings.distance(joins, start, other) < found.size {
+        found.has(other)
+      }
+    }
+}
+
+// Each document points at a member of its group, and only a root points at itself.
+pub spec fn point_toward_roots(pointers: [Id], joins: [Join]) -> Bool {
+  every document, pointer in pointers {
+    are_joined(joins, document, pointer)
+      and (pointer != document or root_of(joins, document) == document)
+  }
+}
+
+// Each of the documents is listed exactly once, and nothing else is.
+pub spec fn lists_each_once(listed: [List<Int>], document_count: Int) -> Bool {
+  (every document in 0..document_count {
+    any group in listed { group.has(document) }
+  })
+    and (every group in listed {
+      every member in group { 0 <= member < document_count }
+    })
+    and every g, group in listed {
+      every h, other in listed {
+        every i, member in group {
+          every j, other_member in other { member != other_member or (g == h and i == j) }
+        }
+      }
+    }
+}
+
+// Two documents are listed together just when the merges have joined them.
+pub spec fn lists_by_group(listed: [List<Int>], joins: [Join]) -> Bool {
+  every g, group in listed {
+    every h, other in listed {
+      every member in group {
+        every other_member in other { are_joined(joins, member, other_member) == (g == h) }
+      }
+    }
+  }
+}
+
+// Each group is in ascending order, and the groups are in the order of their lowest members.
+pub spec fn is_in_order(listed: [List<Int>]) -> Bool {
+  (every group in listed {
+    group.size > 0 and every j in 0..group.size {
+      every i in 0..j { group[i] < group[j] }
+    }
+  }) and every g in 1..listed.size { listed[g - 1][0] < listed[g][0] }
 }

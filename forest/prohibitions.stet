@@ -27,31 +27,6 @@ pub fn Pair.new(first: Id, second: Id) -> Pair {
   Pair { lower: min(first, second), higher: max(first, second) }
 }
 
-// Whether one of the pair is in this document's group.
-pub spec fn Pair.touches(self, joins: [Join], document: Int) -> Bool {
-  are_joined(joins, @lower, document) or are_joined(joins, @higher, document)
-}
-
-// Whether one of the pair is in the first document's group, and the other in the second's.
-pub spec fn Pair.lies_between(self, first: Int, second: Int, joins: [Join]) -> Bool {
-  (are_joined(joins, @lower, first) and are_joined(joins, @higher, second))
-    or (are_joined(joins, @lower, second) and are_joined(joins, @higher, first))
-}
-
-pub spec fn Pair.is_made_by(self, join: Join) -> Bool {
-  @lower == min(join.child_end, join.parent_end) and @higher == max(join.child_end, join.parent_end)
-}
-
-pub spec fn is_among(join: Join, pairs: [Pair]) -> Bool {
-  any pair in pairs { pair.is_made_by(join) }
-}
-
-pub spec fn Pair.is_link(self, joins: [Join]) -> Bool {
-  @lower <= @higher
-    and (joins.has(Join { child_end: @lower, parent_end: @higher })
-      or joins.has(Join { child_end: @higher, parent_end: @lower }))
-}
-
 pub fn Prohibitions.new() -> Prohibitions { Prohibitions { pairs: Set(), clashes: Map() } }
 
 pub fn Prohibitions.add_all(edit self, added: [Pair]) {
@@ -92,3 +67,30 @@ pub fn Prohibitions.find_clash(edit self, other_root: Id, other_pairs: [Pair]) -
 }
 
 pub fn Prohibitions.known_clash(self, other_root: Id) -> Pair? { @clashes.get(other_root) }
+
+// ## Terms for the claims
+
+// Whether one of the pair is in this document's group.
+pub spec fn Pair.touches(self, joins: [Join], document: Int) -> Bool {
+  are_joined(joins, @lower, document) or are_joined(joins, @higher, document)
+}
+
+// Whether one of the pair is in the first document's group, and the other in the second's.
+pub spec fn Pair.lies_between(self, first: Int, second: Int, joins: [Join]) -> Bool {
+  (are_joined(joins, @lower, first) and are_joined(joins, @higher, second))
+    or (are_joined(joins, @lower, second) and are_joined(joins, @higher, first))
+}
+
+pub spec fn Pair.is_made_by(self, join: Join) -> Bool {
+  @lower == min(join.child_end, join.parent_end) and @higher == max(join.child_end, join.parent_end)
+}
+
+pub spec fn is_among(join: Join, pairs: [Pair]) -> Bool {
+  any pair in pairs { pair.is_made_by(join) }
+}
+
+pub spec fn Pair.is_link(self, joins: [Join]) -> Bool {
+  @lower <= @higher
+    and (joins.has(Join { child_end: @lower, parent_end: @higher })
+      or joins.has(Join { child_end: @higher, parent_end: @lower }))
+}

@@ -12,34 +12,7 @@ pub data Roots { first: Id, second: Id }
 // A walk from a document toward its root.
 type Climb { start: Id, at: Id, steps: Int = 0, is_at_root: Bool = false }
 
-// Each pointer that has been read leads toward its root, as these merges leave it. Only a rebuild
-// can make that false, since later merges keep a document above those that it was above.
-pub spec fn pointers_fit(joins: [Join]) -> Bool {
-  every Nodes.toward_root(document) returned upper { is_at_or_above(joins, upper, document) }
-}
-
-// The same, for just the pointers in one document's group.
-spec fn own_pointers_fit(joins: [Join], member: Int) -> Bool {
-  every Nodes.toward_root(document) returned upper {
-    not are_joined(joins, document, member) or is_at_or_above(joins, upper, document)
-  }
-}
-
-spec fn is_at_or_above(joins: [Join], upper: Int, document: Int) -> Bool {
-  upper == document or is_above(joins, upper, document)
-}
-
-spec fn was_a_root(document: Id) -> Bool { Nodes.toward_root(document) returned document }
-
 fn is_root(document: Id) -> Bool { Nodes.toward_root(document) == document }
-
-// Each pointer that has been read is as these merges leave it, and none has been made since.
-pub spec fn pointers_are_current(joins: [Join]) -> Bool {
-  every Nodes.toward_root(document) returned upper {
-    are_joined(joins, upper, document)
-      and (upper != document or root_of(joins, document) == document)
-  }
-}
 
 // For callers that hold every lock, so that the root can't be merged away.
 pub fn find_root(document: Id) -> Id {
@@ -68,15 +41,6 @@ pub fn Roots.are_current(self) -> Bool {
   claim if result { was_a_root(@first) and was_a_root(@second) }
 
   is_root(@first) and is_root(@second)
-}
-
-// All that a thread can know of the roots that it found, once other threads have had a turn.
-pub spec fn Roots.stand_for(self, first: Id, second: Id, joins: [Join]) -> Bool {
-  @first != @second and are_joined(joins, @first, first) and are_joined(joins, @second, second)
-}
-
-pub spec fn Roots.are_of(self, pair: Pair, joins: [Join]) -> Bool {
-  @first == root_of(joins, pair.lower) and @second == root_of(joins, pair.higher)
 }
 
 // Returns none if the documents are in one group. Either answer needs the stamps to be rechecked.
@@ -132,12 +96,6 @@ fn climb_in_turn(first: Id, second: Id) -> (Climb, Climb) {
   (one, other)
 }
 
-spec fn Climb.has_risen(self, joins: [Join]) -> Bool {
-  if own_pointers_fit(joins, @start) {
-    if @steps == 0 { @at == @start } else { @steps > 0 and is_above(joins, @at, @start) }
-  }
-}
-
 fn Climb.new(start: Id) -> Climb { Climb { start, at: start } }
 
 fn Climb.step(edit self) {
@@ -153,4 +111,48 @@ fn Climb.step(edit self) {
 
 fn Climb.leave_shortcut(self, version: Version) {
   if @steps > 1 { Nodes.set_shortcut(@start, version, @at) }
+}
+
+// ## Terms for the claims
+
+// Each pointer that has been read leads toward its root, as these merges leave it. Only a rebuild
+// can make that false, since later merges keep a document above those that it was above.
+pub spec fn pointers_fit(joins: [Join]) -> Bool {
+  every Nodes.toward_root(document) returned upper { is_at_or_above(joins, upper, document) }
+}
+
+// The same, for just the pointers in one document's group.
+spec fn own_pointers_fit(joins: [Join], member: Int) -> Bool {
+  every Nodes.toward_root(document) returned upper {
+    not are_joined(joins, document, member) or is_at_or_above(joins, upper, document)
+  }
+}
+
+spec fn is_at_or_above(joins: [Join], upper: Int, document: Int) -> Bool {
+  upper == document or is_above(joins, upper, document)
+}
+
+spec fn was_a_root(document: Id) -> Bool { Nodes.toward_root(document) returned document }
+
+// Each pointer that has been read is as these merges leave it, and none has been made since.
+pub spec fn pointers_are_current(joins: [Join]) -> Bool {
+  every Nodes.toward_root(document) returned upper {
+    are_joined(joins, upper, document)
+      and (upper != document or root_of(joins, document) == document)
+  }
+}
+
+// All that a thread can know of the roots that it found, once other threads have had a turn.
+pub spec fn Roots.stand_for(self, first: Id, second: Id, joins: [Join]) -> Bool {
+  @first != @second and are_joined(joins, @first, first) and are_joined(joins, @second, second)
+}
+
+pub spec fn Roots.are_of(self, pair: Pair, joins: [Join]) -> Bool {
+  @first == root_of(joins, pair.lower) and @second == root_of(joins, pair.higher)
+}
+
+spec fn Climb.has_risen(self, joins: [Join]) -> Bool {
+  if own_pointers_fit(joins, @start) {
+    if @steps == 0 { @at == @start } else { @steps > 0 and is_above(joins, @at, @start) }
+  }
 }
