@@ -10,7 +10,7 @@ import ./node { Id, MergeRecord, is_record_of }
 import ./prohibitions { Pair }
 import ./search { pointers_fit }
 import ./stamps { Stamp }
-import ./proof/history { Join, adoption_of, are_joined, group_size, is_history, rank }
+import ./proof/history { Join, adoption_of, are_joined, are_linked, group_size, is_history, rank }
 import ./proof/meetings { is_below_meeting, met_at, splits }
 
 // Two documents that a caller merged, in the direction that the chain crosses them.
@@ -55,7 +55,7 @@ pub fn chain(start: Stamp, end: Stamp) -> List<Link>? {
         leads(crossed, from, at, joins)
           and are_joined(joins, at, to)
           and (every link in ahead {
-            link.was_accepted(joins)
+            are_linked(joins, link.from, link.to)
               and are_joined(joins, link.from, to)
               and are_joined(joins, link.to, to)
           })
@@ -92,7 +92,7 @@ fn joining_link(from: Int, to: Int) -> Link? {
   claim every joins: List<Join> {
     if can_climb(from, to, joins) {
       result is some(link)
-        and link.was_accepted(joins)
+        and are_linked(joins, link.from, link.to)
         and splits(joins, from, link.from, link.to, to)
     }
   }
@@ -136,13 +136,8 @@ fn joining_link(from: Int, to: Int) -> Link? {
 spec fn leads(links: [Link], from: Int, to: Int, joins: [Join]) -> Bool {
   last = links.last() else return from == to
   last.to == to
-    and last.was_accepted(joins)
+    and are_linked(joins, last.from, last.to)
     and leads(links[..links.size - 1], from, last.from, joins)
-}
-
-spec fn Link.was_accepted(self, joins: [Join]) -> Bool {
-  joins.has(Join { child_end: @from, parent_end: @to })
-    or joins.has(Join { child_end: @to, parent_end: @from })
 }
 
 // At most how many documents are on the rest of the chain, counting the one that it's at.

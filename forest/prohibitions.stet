@@ -4,7 +4,7 @@
 // exactly when they share one, and a merge can tell without reading or locking any third group.
 
 import ./node { Id }
-import ./proof/history { Join, are_joined }
+import ./proof/history { Join, are_joined, are_linked }
 
 // The two documents of a prohibition or a match. They're in order so that it has only one spelling.
 pub data Pair { lower: Id, higher: Id }
@@ -90,7 +90,5 @@ pub spec fn is_among(join: Join, pairs: [Pair]) -> Bool {
 }
 
 pub spec fn Pair.is_link(self, joins: [Join]) -> Bool {
-  @lower <= @higher
-    and (joins.has(Join { child_end: @lower, parent_end: @higher })
-      or joins.has(Join { child_end: @higher, parent_end: @lower }))
+  @lower <= @higher and are_linked(joins, @lower, @higher)
 }

@@ -31,7 +31,7 @@ pub fn remains_without(withdrawn: [Pair]) -> Remains {
   claim every joins: List<Join> {
     every declared: List<Pair> {
       every matches: List<Pair> {
-        if reads_fit(joins, declared) and partners_fit(matches) {
+        if reads_are_current(joins, declared) and partners_fit(matches) {
           result.fit(withdrawn, joins, declared, matches)
         }
       }
@@ -50,15 +50,18 @@ pub fn remains_without(withdrawn: [Pair]) -> Remains {
   // What's filed under the roots is filed with the members.
   prove every joins: List<Join> {
     every declared: List<Pair> {
-      if reads_fit(joins, declared) {
-        are_members_under(members, roots, joins) and are_filed(prohibitions, roots, joins, declared)
+      if reads_are_current(joins, declared) {
+        are_members_under(members, roots, joins)
+          and are_filed(prohibitions, declared, document => is_under(document, roots, joins))
       }
     }
   }
 
   prove every joins: List<Join> {
     every declared: List<Pair> {
-      if reads_fit(joins, declared) { are_filed_with(prohibitions, members, declared) }
+      if reads_are_current(joins, declared) {
+        are_filed(prohibitions, declared, document => members.has(document))
+      }
     }
   }
 
@@ -155,7 +158,7 @@ fn prohibitions_under(roots: [Id]) -> List<(Id, Pair)> {
       if pointers_are_current(joins)
           and prohibitions_fit(joins, declared)
           and are_roots(roots, joins) {
-        are_filed(result, roots, joins, declared)
+        are_filed(result, declared, document => is_under(document, roots, joins))
       }
     }
   }
@@ -172,7 +175,7 @@ fn prohibitions_by_member(root: Id) -> List<(Id, Pair)> {
       if pointers_are_current(joins)
           and prohibitions_fit(joins, declared)
           and root == root_of(joins, root) {
-        are_filed(result, [root], joins, declared)
+        are_filed(result, declared, document => is_under(document, [root], joins))
       }
     }
   }

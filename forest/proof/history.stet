@@ -28,6 +28,12 @@ pub spec fn are_joined(joins: [Join], first: Int, second: Int) -> Bool {
   root_of(joins, first) == root_of(joins, second)
 }
 
+// Whether one of the merges named just these two documents, in either order.
+pub spec fn are_linked(joins: [Join], first: Int, second: Int) -> Bool {
+  joins.has(Join { child_end: first, parent_end: second })
+    or joins.has(Join { child_end: second, parent_end: first })
+}
+
 // The documents of every accepted merge share a group.
 pub proof fn merged_documents_are_joined(joins: [Join]) {
   claim every join in joins { are_joined(joins, join.child_end, join.parent_end) }

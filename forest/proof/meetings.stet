@@ -1,7 +1,7 @@
 // When two documents first shared a group. This is only for the proof of chains.stet.
 
 import ./history {
-  Join, adoption_of, are_joined, earlier, group_size, is_history, rank, size_under,
+  Join, adoption_of, are_joined, are_linked, earlier, group_size, is_history, rank, size_under,
 }
 
 // The size of the first group that had both of two joined documents.
@@ -126,11 +126,6 @@ pub spec fn splits(joins: [Join], from: Int, near_end: Int, far_end: Int, to: In
   are_joined(joins, from, near_end)
     and are_joined(joins, far_end, to)
     and met_at(joins, from, near_end) + met_at(joins, far_end, to) <= met_at(joins, from, to)
-}
-
-pub spec fn are_linked(joins: [Join], first: Int, second: Int) -> Bool {
-  joins.has(Join { child_end: first, parent_end: second })
-    or joins.has(Join { child_end: second, parent_end: first })
 }
 
 // The chain between the two ends of a link is just that link.

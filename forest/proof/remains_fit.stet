@@ -22,7 +22,7 @@ pub spec fn Remains.fit(
       @matches.has(pair)
         == (matches.has(pair) and not withdrawn.has(pair) and @members.has(pair.lower))
     })
-    and are_filed_with(@prohibitions, @members, declared)
+    and are_filed(@prohibitions, declared, document => @members.has(document))
 }
 
 spec fn are_roots(roots: [Id], joins: [Join]) -> Bool {
@@ -44,34 +44,21 @@ spec fn are_links_among(links: [Pair], members: [Int], joins: [Join]) -> Bool {
   }
 }
 
-// Whether each prohibition is listed with each of these members that it names, and no other is.
-internal spec fn are_filed_with(filed: [(Id, Pair)], members: [Int], declared: [Pair]) -> Bool {
+// Whether each prohibition is listed with each member that it names, and nothing else is listed.
+spec fn are_filed(filed: [(Id, Pair)], declared: [Pair], is_member: fn(Int) -> Bool) -> Bool {
   (every entry in filed {
     declared.has(entry.1)
       and (entry.0 == entry.1.lower or entry.0 == entry.1.higher)
-      and members.has(entry.0)
+      and is_member(entry.0)
   })
     and every pair in declared {
-      (not members.has(pair.lower) or filed.has((pair.lower, pair)))
-        and (not members.has(pair.higher) or filed.has((pair.higher, pair)))
-    }
-}
-
-// The same, for the members under some roots.
-spec fn are_filed(filed: [(Id, Pair)], roots: [Id], joins: [Join], declared: [Pair]) -> Bool {
-  (every entry in filed {
-    declared.has(entry.1)
-      and (entry.0 == entry.1.lower or entry.0 == entry.1.higher)
-      and is_under(entry.0, roots, joins)
-  })
-    and every pair in declared {
-      (not is_under(pair.lower, roots, joins) or filed.has((pair.lower, pair)))
-        and (not is_under(pair.higher, roots, joins) or filed.has((pair.higher, pair)))
+      (not is_member(pair.lower) or filed.has((pair.lower, pair)))
+        and (not is_member(pair.higher) or filed.has((pair.higher, pair)))
     }
 }
 
 // Nothing has changed since the first read, and each answer is the one that proved.stet gives.
-spec fn reads_fit(joins: [Join], declared: [Pair]) -> Bool {
+spec fn reads_are_current(joins: [Join], declared: [Pair]) -> Bool {
   pointers_are_current(joins)
     and records_are_current(joins)
     and prohibitions_fit(joins, declared)
