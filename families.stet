@@ -186,8 +186,8 @@ pub fn reject(first: Int, second: Int) fails NotAMatch | AlreadyTogether | Unkno
   claim (fails UnknownDocument) == not (is_known(first) and is_known(second))
   claim before reject_all(pairs) { pairs == [(first, second)] }
   claim reject_all.calls.size == 1 and succeeds == (reject_all returned _)
-  claim (fails NotAMatch) == (corrections.reject returned :not_a_match(_))
-  claim (fails AlreadyTogether) == (corrections.reject returned :has_other_route(_))
+  claim (fails NotAMatch) == (corrections.reject_all returned :not_a_match(_))
+  claim (fails AlreadyTogether) == (corrections.reject_all returned :has_other_route(_))
   claim if fails NotAMatch(named) { named.first == first and named.second == second }
   claim if fails AlreadyTogether(named) { named.first == first and named.second == second }
   claim never uses Nodes except [reject_all]
@@ -209,27 +209,27 @@ pub fn reject_all(pairs: [(Int, Int)]) fails NotAMatch | AlreadyTogether | Unkno
     }
   }
 
-  claim before corrections.reject(asked) {
+  claim before corrections.reject_all(asked) {
     asked.size == pairs.size and every at, pair in pairs { is_pair_of(asked[at], pair.0, pair.1) }
   }
 
-  claim succeeds == (corrections.reject returned :rejected)
-  claim (fails NotAMatch) == (corrections.reject returned :not_a_match(_))
-  claim (fails AlreadyTogether) == (corrections.reject returned :has_other_route(_))
+  claim succeeds == (corrections.reject_all returned :rejected)
+  claim (fails NotAMatch) == (corrections.reject_all returned :not_a_match(_))
+  claim (fails AlreadyTogether) == (corrections.reject_all returned :has_other_route(_))
   claim if fails NotAMatch(named) {
-    last corrections.reject returned :not_a_match(at)
+    last corrections.reject_all returned :not_a_match(at)
       and pairs.get(at) == (named.first, named.second)
   }
 
   claim if fails AlreadyTogether(named) {
-    last corrections.reject returned :has_other_route(at)
+    last corrections.reject_all returned :has_other_route(at)
       and pairs.get(at) == (named.first, named.second)
   }
 
-  claim corrections.reject.calls.size <= 1
-  claim never uses Nodes except [corrections.reject]
+  claim corrections.reject_all.calls.size <= 1
+  claim never uses Nodes except [corrections.reject_all]
 
-  match corrections.reject(pairs.map(((first, second)) => Pair(id_of(first), id_of(second)))) {
+  match corrections.reject_all(pairs.map(((first, second)) => Pair(id_of(first), id_of(second)))) {
     :rejected => {}
     :not_a_match(at) => fail NotAMatch { first: pairs[at].0, second: pairs[at].1 }
     :has_other_route(at) => fail AlreadyTogether { first: pairs[at].0, second: pairs[at].1 }
@@ -297,7 +297,8 @@ pub fn groups() -> List<List<Int>> uses Families, Nodes {
 }
 
 // Returns the links that lead from one document to the other, or none if they're in different
-// groups. A link is a match that joined two groups, or that took the place of a withdrawn link.
+// groups. A link is a match that joined two groups, or that took the place of a link that was
+// withdrawn or rejected.
 pub fn chain(from: Int, to: Int) -> List<Link>? fails UnknownDocument uses Families, Nodes {
   claim succeeds == (is_known(from) and is_known(to))
   claim if succeeds {

@@ -57,7 +57,7 @@ pub fn withdraw(pair: Pair) -> Withdrawn? {
 
 // Withdraws some matches and prohibits their pairs. If other matches would keep a pair together, it
 // can't be prohibited. That's found out first, so that it then changes nothing.
-pub fn reject(pairs: [Pair]) -> Rejection {
+pub fn reject_all(pairs: [Pair]) -> Rejection {
   claim before first_unmatched(asked) { asked == pairs }
   claim before has_link(asked) { asked == pairs and first_unmatched returned none }
   claim before remains_without(withdrawn) { withdrawn == pairs and has_link returned true }

@@ -1,5 +1,5 @@
-// A forest can't undo a merge. So when a link is withdrawn, its group is taken apart and joined up
-// again. The caller holds every lock throughout.
+// A forest can't undo a merge. So when links are withdrawn or rejected, all of their groups are
+// taken apart together and joined up again. The caller holds every lock throughout.
 
 part of corrections
 

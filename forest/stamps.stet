@@ -1,4 +1,4 @@
-// Tells a call whether a withdrawal has rebuilt its group while it was reading.
+// Tells a call whether a withdrawal or a rejection has rebuilt a group while it was reading.
 //
 // Merges undo nothing, so a call can read a group's nodes one lock at a time. A rebuild undoes a
 // lot, but it gives every member a new version. So if a document still has the version that it had
@@ -35,7 +35,7 @@ pub fn are_current(first: Stamp, second: Stamp) -> Bool {
 }
 
 // Runs `read` on two documents' groups, and runs it again if either was rebuilt meanwhile. The
-// second try holds every lock, or a run of withdrawals could keep a long read from ever finishing.
+// second try holds every lock, or a run of rebuilds could keep a long read from ever finishing.
 pub fn read_whole<T: Owned>(first: Id, second: Id, read: fn(Stamp, Stamp) -> T) -> T {
   _turn = Turn(first)
   (one, other) = (Stamp(first), Stamp(second))

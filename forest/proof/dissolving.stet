@@ -1,4 +1,4 @@
-// What taking a group apart does to a list of merges. This is only for proofs.
+// What taking some groups apart does to a list of merges. This is only for proofs.
 
 import ./history {
   Join, adoption_of, are_joined, depth, earlier, group_size, is_above, is_history, root_of,

@@ -1,5 +1,6 @@
 // What the forest should be after a list of merges that joined groups, oldest first. A rebuild
-// replaces one group's share of the list (dissolving.stet). This is only for proofs.
+// replaces the merges of each group that a withdrawal or a rejection touches (dissolving.stet).
+// This is only for proofs.
 
 // A merge that joined two groups. It put `child_end`'s root under `parent_end`'s.
 pub spec data Join { child_end: Int, parent_end: Int }

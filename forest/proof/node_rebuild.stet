@@ -1,4 +1,4 @@
-// Why the nodes still fit when a group is taken apart. This is only for proofs.
+// Why the nodes still fit when some groups are taken apart. This is only for proofs.
 
 part of node
 
@@ -23,7 +23,7 @@ pub proof fn detached_node_fits(
   claim node.fits(document, joins, declared)
 }
 
-// A rebuild needn't touch any node outside its group.
+// A rebuild needn't touch any node outside its groups.
 pub proof fn outside_node_still_fits(
   node: Node,
   document: Int,

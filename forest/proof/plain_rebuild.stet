@@ -1,4 +1,4 @@
-// The stages of a withdrawal, and what each of them leaves.
+// The stages in which a withdrawal or a rejection rebuilds its groups, and what each stage leaves.
 
 part of plain
 
@@ -117,6 +117,7 @@ pub fn Plain.rejoin_all(
   joins
 }
 
+// The loop of `search.find_root`, on these nodes.
 pub fn Plain.find_root(
   self,
   document: Id,

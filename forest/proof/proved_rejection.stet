@@ -24,9 +24,9 @@ pub proof fn spare_matches_have_other_routes(state: State, pairs: [Pair], pair: 
   routes.links_are_a_route(state.joins, others, pair)
 }
 
-// Rejects some matches, by the stages of `corrections.reject`. If it refuses, it returns the
+// Rejects some matches, by the stages of `corrections.reject_all`. If it refuses, it returns the
 // position of a pair.
-pub fn State.reject(edit self, pairs: [Pair], remains: Remains) -> Size? {
+pub fn State.reject_all(edit self, pairs: [Pair], remains: Remains) -> Size? {
   spec others = (old @matches).filter(other => not pairs.has(other))
 
   proved require every pair in pairs { @matches.has(pair) }
