@@ -10,7 +10,7 @@ import ./forest/listing
 import ./forest/node { Id, Node }
 import ./forest/prohibitions { Pair }
 import ./forest/stamps { read_whole }
-import ./forest/turns { Lines, Ticket }
+import ./forest/turns { Lines, Ticket, Work }
 
 pub const max_documents = 0xffff_ffff
 
@@ -44,6 +44,7 @@ pub Collection is Families {
   // `start_collection` in forest/proof/proved.stet proves that this makes a node for each document.
   with Nodes = node.singletons(@document_count)
   with Lines = turns.empty_lines()
+  with Work = turns.no_work()
 
   fn document_count(self) -> Size { @document_count }
   fn extent(self) -> Extent { Extent { count: @document_count } }
@@ -54,7 +55,7 @@ pub Collection is Families {
     Lines.is_first(line, ticket)
   }
 
-  fn add_work(self, work: Size) -> Bool uses turns.Lines { Lines.add_work(0, work) }
+  fn add_work(self, work: Size) -> Bool uses turns.Work { Work.add(work) }
 }
 
 pub type Link = chains.Link

@@ -11,6 +11,9 @@ import ../families { Families, Nodes }
 // There are many lines so that readers seldom want the same one's lock.
 const line_count = 64
 
+// The calls that hold every lock run one at a time anyway, so they can all stand in one line.
+const every_lock_line = 0
+
 // Work is counted in the documents and pairs that a call goes through, and this much takes about
 // 25 ms to rebuild. With much less, each quick correction would wait out a slow reader.
 const patience = 250_000
@@ -23,14 +26,20 @@ const looks_per_work = 4
 
 pub type Ticket = u64
 
-// The tickets of the calls that are under way, oldest first. Only the first line counts work.
-type Line { next_ticket: Ticket = 0, tickets: List<Ticket> = [], work: Int = 0 }
+// The tickets of the calls that are under way, oldest first.
+type Line { next_ticket: Ticket = 0, tickets: List<Ticket> = [] }
 
-// Only a Collection calls this, for Families. If a public function did, every importer would have
-// to add it to their `uses` lists.
-pub locked port Lines = Line { join, leave, is_first, add_work }
+// The work that has been done with every lock held, since a call last gave way.
+type Tally { work: Int = 0 }
+
+// Only a Collection calls these two, for Families. If a public function did, every importer would
+// have to add them to their `uses` lists.
+pub locked port Lines = Line { join, leave, is_first }
+pub locked port Work = Tally { add }
 
 pub fn empty_lines() -> List<Line> { List.filled_by(line_count, _ => Line {}) }
+
+pub fn no_work() -> Tally { Tally {} }
 
 fn Line.join(edit self, _line: Int) -> Ticket {
   ticket = @next_ticket
@@ -44,7 +53,7 @@ fn Line.leave(edit self, _line: Int, ticket: Ticket) { @tickets.retain(other => 
 fn Line.is_first(self, _line: Int, ticket: Ticket) -> Bool { @tickets.first() == ticket }
 
 // Returns true, and counts afresh, if it's time to give way.
-fn Line.add_work(edit self, _line: Int, work: Size) -> Bool {
+fn Tally.add(edit self, work: Size) -> Bool {
   @work += work
   if @work < patience { return false }
   @work = 0
@@ -60,8 +69,10 @@ pub fn Turn.new(line: Int) -> Turn { Turn { line, ticket: Families.join_line(lin
 // Runs `step` with every lock held. It has to add the work that it does to its argument.
 pub fn with_every_lock<T: Owned>(step: fn(edit Size) -> T) -> T {
   var work: Size = locking_work
-  turn = Turn(0)
+  turn = Turn(every_lock_line)
   answer = atomic Nodes { step(edit work) }
+
+  // The turn has to end before giving way, or this thread would wait behind its own place in line.
   _ = take turn
   if Families.add_work(work) { give_way(looks_per_work * max(work, patience)) }
   answer
