@@ -34,7 +34,7 @@ pub fn withdraw(pair: Pair) -> Withdrawn? {
     == (rebuild called and last roots_of(pair) returned roots and roots.first != roots.second)
   claim after rebuild(_) returned _ { roots_of(pair) called }
   claim never uses Nodes except [
-    Nodes.version,
+    turns.wait_for_locks,
     Nodes.has_match,
     remove_matches,
     chains.is_link,
@@ -89,7 +89,7 @@ pub fn reject_all(pairs: [Pair]) -> Rejection {
   claim remove_matches.calls.size == rebuild.calls.size
   claim prohibit_all.calls.size == rebuild.calls.size
   claim never uses Nodes except [
-    Nodes.version,
+    turns.wait_for_locks,
     first_unmatched,
     has_link,
     remains_without,
@@ -154,7 +154,7 @@ pub fn lift(pair: Pair) -> Bool {
   }
 
   claim lift_from.calls.size == 1 and lift_from returned result
-  claim never uses Nodes except [Nodes.version, find_root, lift_from]
+  claim never uses Nodes except [turns.wait_for_locks, find_root, lift_from]
 
   with_every_lock((edit _) => lift_from(roots_of(pair), pair))
 }

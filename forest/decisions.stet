@@ -22,7 +22,12 @@ pub fn matches_of(document: Id) -> List<Pair> {
       }
     }
 
-  claim never uses Nodes except [Nodes.version, listing.group_of, Nodes.partners]
+  claim never uses Nodes except [
+    turns.wait_for_locks,
+    Nodes.version,
+    listing.group_of,
+    Nodes.partners,
+  ]
 
   in_order(listed_with_every_lock(() => matches_among(listing.group_of(Stamp(document)))))
 }
@@ -35,7 +40,7 @@ pub fn prohibitions_of(document: Id) -> List<Pair> {
       if pointers_are_current(joins) { root == root_of(joins, document) }
     }
 
-  claim never uses Nodes except [Nodes.version, find_root, Nodes.prohibitions]
+  claim never uses Nodes except [turns.wait_for_locks, find_root, Nodes.prohibitions]
 
   in_order(listed_with_every_lock(() => Nodes.prohibitions(find_root(document))))
 }

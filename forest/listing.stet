@@ -47,7 +47,7 @@ pub fn groups(document_count: Size) -> List<List<Int>> {
     if point_toward_roots(pointers, joins) { lists_by_group(result, joins) }
   }
 
-  claim never uses Nodes except [Nodes.toward_root, Nodes.version]
+  claim never uses Nodes except [turns.wait_for_locks, Nodes.toward_root]
 
   group_by_root(with_every_lock((edit work) => {
     work += document_count

@@ -92,8 +92,16 @@ fn give_way(max_looks: Int) {
       if looks == max_looks { return }
       looks += 1
 
-      // This sleeps while another thread holds every lock, so that time isn't counted as given.
-      _ = Nodes.version(0)
+      // Nobody in line can go on while another thread holds every lock, so that uses up no looks.
+      wait_for_locks()
     }
   }
+}
+
+// Sleeps while another thread holds every lock. Reading any node does that, and every collection
+// has a node 0.
+internal fn wait_for_locks() {
+  claim never uses Nodes except [Nodes.version]
+
+  _ = Nodes.version(0)
 }
