@@ -5,7 +5,8 @@
 import cores
 import families { AlreadyTogether, Families, NotAMatch, NotAProhibition, Prohibition }
 import random
-import ./rules { check }
+import ./support/rules { check }
+import ./support/threads { Collected }
 
 const thread_count = 8
 const calls_per_thread = 500
@@ -113,13 +114,7 @@ fn check_group(group: [Int], matches: [Pair], prohibitions: [Pair]) {
   }
 }
 
-type Collected { all: List<Standing> = [] }
-
-fn Collected.add(edit self, take standing: Standing) { @all.push(standing) }
-
-fn Collected.take_all(edit self) -> List<Standing> { replace(edit @all, []) }
-
-locked port Results = Collected { add, take_all }
+locked port Results = Collected<Standing>
 
 fn main() {
   for round in 0..200 {

@@ -2,7 +2,7 @@
 // with too few nodes, a high number would silently reach a low one's node.
 
 import families { Families, Link, Prohibition, UnknownDocument }
-import ./rules { check }
+import ./support/rules { check }
 
 fn join(first: Int, second: Int) {
   check(families.merge(first, second) == :joined, "separate documents are joined")

@@ -3,19 +3,13 @@
 import cores
 import ../families { Families, Nodes }
 import ../forest/node { Id, MergeRecord }
+import ./support/rules { check }
+import ./support/threads { Progress, Race }
 
 const path_length = 50_000
 
 // On a listing that's any quicker, a busy machine's pauses could look like waits for a lock.
 const shortest_listing = 500ms
-
-type Flag { is_set: Bool = false }
-
-fn Flag.set(edit self) { @is_set = true }
-
-fn Flag.is_set(self) -> Bool { @is_set }
-
-locked port Listed = Flag { set, is_set }
 
 // No merges could make a tree this deep. It's copied at once, but takes seconds to climb.
 fn make_one_long_path() {
@@ -29,14 +23,14 @@ fn make_one_long_path() {
 fn time_listing() -> Duration {
   start = Clock.monotonic()
   _ = families.groups()
-  Listed.set()
+  Progress.finish()
   Clock.monotonic() - start
 }
 
 // A refused merge locks both of its roots, and can be tried any number of times.
 fn time_slowest_merge(first: Int, second: Int) -> Duration {
   var slowest = 0ms
-  while not Listed.is_set() {
+  while not Progress.is_finished() {
     start = Clock.monotonic()
     _ = families.merge(first, second) catch families.Prohibition(_) {}
     slowest = max(slowest, Clock.monotonic() - start)
@@ -47,7 +41,7 @@ fn time_slowest_merge(first: Int, second: Int) -> Duration {
 
 fn main() {
   (first, second) = (path_length + 1, path_length + 2)
-  with Families = families.new(second + 1), Listed = Flag {} {
+  with Families = families.new(second + 1), Progress = Race {} {
     make_one_long_path()
     families.keep_apart(first, second)
     times = cores.map([true, false], is_lister => {
@@ -55,9 +49,8 @@ fn main() {
     })
 
     (listing, merge) = (times[0], times[1])
-    if listing < shortest_listing { panic("a listing of {listing} is too quick to show a wait") }
-    if merge > listing / 2 {
-      panic("a merge waited {merge} for a listing that took {listing}")
-    }
+    Log.line("the listing took {listing}, and the slowest merge {merge}")
+    check(listing >= shortest_listing, "the listing is slow enough to show a wait")
+    check(merge <= listing / 2, "a merge waits for a listing only while it copies")
   }
 }

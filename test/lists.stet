@@ -1,27 +1,17 @@
 // Checks, on real threads, that a reviewer can take back many matches quickly, and that a scanner
 // can't stop that.
 
-import cores
 import families { Families, Link, Prohibition }
-import ./rules { check }
+import ./support/rules { check, range }
+import ./support/threads { review_beside_scanner }
 
 const time_limit = 5s
-
-type Review { is_over: Bool = false }
-
-fn Review.finish(edit self) { @is_over = true }
-
-fn Review.is_finished(self) -> Bool { @is_over }
-
-locked port Progress = Review { finish, is_finished }
 
 fn reject_in_time(pairs: [(Int, Int)]) {
   start = Clock.monotonic()
   families.reject_all(pairs)
   check(Clock.monotonic() - start < time_limit, "a list is rejected in seconds at most")
 }
-
-fn range(from: Int, to: Int) -> List<Int> { List.filled_by(to - from, at => from + at) }
 
 fn part_two_families(is_ascending: Bool) {
   for first in 0..600 {
@@ -52,10 +42,8 @@ fn clear_blank_page() {
 const ring: List<(Int, Int)> = [(0, 1), (1, 2), (0, 2)]
 
 fn scan_ring() {
-  while not Progress.is_finished() {
-    for (first, second) in ring {
-      _ = families.merge(first, second) catch Prohibition(_) {}
-    }
+  for (first, second) in ring {
+    _ = families.merge(first, second) catch Prohibition(_) {}
   }
 }
 
@@ -69,25 +57,11 @@ fn review_ring() {
   }
 }
 
-fn correct_ring_beside_scanner() {
-  with Progress = Review {} {
-    cores.each(2, thread => {
-      if thread == 0 { return scan_ring() }
-      review_ring() catch failure {
-        Log.line("{failure}")
-        check(false, "each of the reviewer's calls succeeds")
-      }
-
-      Progress.finish()
-    })
-  }
-}
-
 fn main() {
   for is_ascending in [true, false] {
     with Families = families.new(600) { part_two_families(is_ascending) }
   }
 
   with Families = families.new(40_000) { clear_blank_page() }
-  with Families = families.new(3) { correct_ring_beside_scanner() }
+  with Families = families.new(3) { review_beside_scanner(review_ring, scan_ring) }
 }

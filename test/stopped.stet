@@ -2,7 +2,7 @@
 
 import families { Families, Prohibition }
 import tasks
-import ./rules { check }
+import ./support/rules { check }
 
 const document_count = 1_000_000
 

@@ -5,7 +5,8 @@
 import cores
 import families { AlreadyTogether, Families, Prohibition }
 import random
-import ./rules { check }
+import ./support/rules { check }
+import ./support/threads { Collected }
 
 const thread_count = 8
 const calls_per_prohibition = 10
@@ -131,13 +132,7 @@ fn check_answers(all: [Answers]) {
   }
 }
 
-type Collected { all: List<Answers> = [] }
-
-fn Collected.add(edit self, take answers: Answers) { @all.push(answers) }
-
-fn Collected.take_all(edit self) -> List<Answers> { replace(edit @all, []) }
-
-locked port Results = Collected { add, take_all }
+locked port Results = Collected<Answers>
 
 fn run(round: Int, document_count: Int, calls_per_thread: Int) {
   with Families = families.new(document_count), Results = Collected {} {

@@ -6,25 +6,14 @@
 import cores
 import families { Families }
 import tasks
-import ./rules { check }
+import ./support/rules { check }
+import ./support/threads { Progress, Race }
 
 const path_length = 100_000
 const time_limit = 5s
 
 // What the busy threads repeat. Between them, these make every call that holds every lock.
 type Load = reject | reject_all | withdraw | lift | groups | matches_of | prohibitions_of
-
-type Race { rounds: Int = 0, is_over: Bool = false }
-
-fn Race.count_round(edit self) { @rounds += 1 }
-
-fn Race.is_under_way(self) -> Bool { @rounds > 0 }
-
-fn Race.finish(edit self) { @is_over = true }
-
-fn Race.is_finished(self) -> Bool { @is_over }
-
-locked port Progress = Race { count_round, is_under_way, finish, is_finished }
 
 // Documents from here on are in neither path. Each busy thread but the first has one of them.
 const first_spare = 2 * path_length

@@ -3,6 +3,7 @@
 import cores
 import tasks
 import ../families { Families, Nodes }
+import ./support/rules { check }
 
 const hold_time = 4s
 
@@ -30,10 +31,10 @@ fn main() {
       if thread == 0 { return hold_lock(0, release_time) }
       _ = tasks.sleep(hold_time / 4)
       use_other_groups()
-      if Clock.monotonic() >= release_time { panic("an unrelated call waited for the lock") }
+      check(Clock.monotonic() < release_time, "an unrelated call doesn't wait for the lock")
 
       _ = families.merge(0, 1)
-      if Clock.monotonic() < release_time { panic("a merge didn't wait for its own group's lock") }
+      check(Clock.monotonic() >= release_time, "a merge waits for its own group's lock")
     })
   }
 }

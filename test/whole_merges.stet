@@ -6,7 +6,7 @@
 import cores
 import families { Families, Link }
 import random
-import ./rules { check }
+import ./support/rules { check }
 
 const reader_count = 3
 const pairs_per_listing = 10

@@ -3,26 +3,16 @@
 // The scanner reports the middle match of a long path nonstop. A reviewer keeps rejecting that
 // match, and lifting the prohibition again.
 
-import cores
 import families { Families, Prohibition }
-import ./rules { check }
+import ./support/rules { check }
+import ./support/threads { review_beside_scanner }
 
 const document_count = 1000
 const middle = Prohibition { first: 499, second: 500 }
 const rounds = 3000
 
-type Review { is_over: Bool = false }
-
-fn Review.finish(edit self) { @is_over = true }
-
-fn Review.is_finished(self) -> Bool { @is_over }
-
-locked port Progress = Review { finish, is_finished }
-
 fn scan() {
-  while not Progress.is_finished() {
-    _ = families.merge(middle.first, middle.second) catch Prohibition(_) {}
-  }
+  _ = families.merge(middle.first, middle.second) catch Prohibition(_) {}
 }
 
 fn review() {
@@ -36,16 +26,8 @@ fn review() {
 }
 
 fn main() {
-  with Families = families.new(document_count), Progress = Review {} {
+  with Families = families.new(document_count) {
     for document in 1..document_count { _ = families.merge(document - 1, document) }
-    cores.each(2, thread => {
-      if thread == 0 { return scan() }
-      review() catch failure {
-        Log.line("{failure}")
-        check(false, "each of the reviewer's calls succeeds")
-      }
-
-      Progress.finish()
-    })
+    review_beside_scanner(review, scan)
   }
 }

@@ -5,7 +5,8 @@
 
 import cores
 import families { Families, Link }
-import ./rules { check }
+import ./support/rules { check, range }
+import ./support/threads { Progress, Race }
 
 const document_count = 1000
 const middle = document_count / 2
@@ -15,26 +16,16 @@ const min_withdrawals = 2000
 // Each read may wait out dozens of withdrawals this small.
 const reads_per_thread = 100
 
-type Readers { finished: Int = 0 }
-
-fn Readers.finish(edit self) { @finished += 1 }
-
-fn Readers.are_finished(self) -> Bool { @finished == reader_count }
-
-locked port Progress = Readers { finish, are_finished }
-
 fn correct(is_ring: Bool) {
   withdrawn: families.Withdrawn = if is_ring { :still_together } else { :split }
   merged: families.Merged = if is_ring { :already_together } else { :joined }
   var count = 0
-  while count < min_withdrawals or not Progress.are_finished() {
+  while count < min_withdrawals or not Progress.is_finished() {
     check(families.withdraw(middle - 1, middle) == withdrawn, "only a path is split")
     check(families.merge(middle - 1, middle) == merged, "only a path is joined again")
     count += 1
   }
 }
-
-fn range(from: Int, to: Int) -> List<Int> { List.filled_by(to - from, at => from + at) }
 
 fn read_path() {
   whole = range(0, document_count)
@@ -67,7 +58,7 @@ fn read_ring() {
 }
 
 fn run(is_ring: Bool) {
-  with Families = families.new(document_count), Progress = Readers {} {
+  with Families = families.new(document_count), Progress = Race { unfinished: reader_count } {
     for document in 1..document_count { _ = families.merge(document - 1, document) }
     if is_ring { _ = families.merge(document_count - 1, 0) }
     cores.each(reader_count + 1, thread => {
