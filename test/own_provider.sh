@@ -5,14 +5,7 @@
 # either lies or is passed on, in every combination. The operations are read from the port, so any
 # that's added is tried too. The program has to be refused, or get the real collection's answers.
 set -eu
-
-package=$PWD
-scratch=$(mktemp -d)
-trap 'rm -r "$scratch"' EXIT
-stet new "$scratch/app" tool empty
-cd "$scratch/app"
-stet add "$package" firm/families || [ $? = 3 ]
-sed -i.old 's|^package firm/families .*|& trusted|' package.stet
+. test/support/importing_program.sh
 
 sed -n '/^pub port Families {/,/^}/p' "$package/families.stet" |
   sed -En 's/^  (internal )?([a-z_]+\(.*)/\2/p' > operations
@@ -57,6 +50,7 @@ fn main() {
   with Families = families.new(4) {
     for count in [8, 2, 0, 3, 5, 1000] {
       with Families = $1 {
+        _ = families.merge(2, 4) catch failure { Console.print("{failure}") }
         Console.print("{[-1, 0, 1, 2, 3, 4, 7, 999].filter(is_known)} in {families.groups()}")
       }
     }
@@ -65,22 +59,34 @@ fn main() {
 END
 }
 
-has_real_answers() { [ "$(sort -u answers)" = "[0, 1, 2, 3] in [[0], [1], [2], [3]]" ]; }
+# The program prints these two lines for each of its six counts.
+for _ in $(seq 6); do
+  echo "there is no document 4"
+  echo "[0, 1, 2, 3] in [[0], [1], [2], [3]]"
+done > real_answers
+
+# Tries a provider whose methods are $1. If it's refused, that has to be with an error that $2 lists.
+try_provider() {
+  echo "$1"
+  write_program 'Own { count }' "Own is Families {
+$1
+}"
+  if stet run src/main.stet > answers 2> errors; then
+    diff real_answers answers
+  else
+    grep -E "error: ($2)" errors
+  fi
+}
 
 echo "The program builds with the package's own provider."
 write_program 'families.new(4)' ''
 stet run src/main.stet > answers
-has_real_answers
+diff real_answers answers
 
+echo "It can't supply just a count of its own."
+try_provider '  fn document_count(self) -> Size { @count }' provider-mismatch
+
+echo "Nor can it answer some operations, and pass the others on."
 for lies in $(seq 0 $(((1 << operation_count) - 1))); do
-  write_program 'Own { count }' "Own is Families {
-$(methods "$lies")
-}"
-  methods "$lies"
-  if stet run src/main.stet > answers 2> errors; then
-    sort -u answers | cut -c 1-100
-    has_real_answers
-  else
-    grep -E 'error: (not-public|not-listed|provider-mismatch)' errors
-  fi
+  try_provider "$(methods "$lies")" 'not-public|not-listed|provider-mismatch'
 done
