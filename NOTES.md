@@ -23,4 +23,3 @@
 - A refusal names its prohibition with the lower number first. If several are responsible, it names any one of them.
 - Of a merge and a prohibition that contradict each other, the one that locks the roots first wins.
 - A collection's size is fixed when it's made. A caller that expects more documents can leave spare numbers, which are listed as groups of one.
-- A collection is only in memory, and lasts until its `with` block ends. If it doesn't fit, the program runs out of memory at the `with`, though `new` succeeded.

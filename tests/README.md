@@ -30,5 +30,6 @@ The other files in tests/ are helpers. steps.tests draws calls, requests.tests p
 | large.stet | That each of 20 million documents has its own node, and that a correction's time doesn't go with the collection |
 | importer.sh | That a program can add the package and list its ports, but can't change the nodes itself |
 | own_provider.sh | That such a program can't supply a collection of its own |
+| readme.sh | That each example in README.md runs, and prints what the page says |
 
 The scripts' shared helpers are in test/support/.
