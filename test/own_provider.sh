@@ -65,7 +65,7 @@ for _ in $(seq 6); do
   echo "[0, 1, 2, 3] in [[0], [1], [2], [3]]"
 done > real_answers
 
-# Tries a provider whose methods are $1. If it's refused, that has to be with an error that $2 lists.
+# Tries a provider whose methods are $1. A refusal has to be one of the errors that $2 lists.
 try_provider() {
   echo "$1"
   write_program 'Own { count }' "Own is Families {
